@@ -1,0 +1,109 @@
+import random
+import ./channel { Drop, Width }
+import ./lattice { Link, Outlet }
+import ./plan { Plan }
+
+fn channels_of(plan: Plan) -> List<Channel> {
+  plan.widths.map((link, width) => Channel(link, width))
+}
+
+// A stem of five links, a loop with two links on each side, and a stem to the middle outlet.
+fn diamond() -> List<Channel> {
+  var plan = Plan {}
+  plan.trace(0, 6, `-----/\-------`)
+  plan.trace(10, 6, `\/`)
+  channels_of(plan)
+}
+
+const upper_side = 5
+const lower_side = 14
+
+test "two branches that are alike share the oil exactly" {
+  found = flows(diamond())
+  expect found[0] == 504_000
+  expect found[upper_side] == -252_000 and found[lower_side] == 252_000
+}
+
+test "a drop slows the branch that it's in, and speeds up the other" {
+  var channels = diamond()
+  if channels[lower_side].room() >= 0 {
+    channels[lower_side].admit(Drop { number: 0, glaze: :jade }, 0)
+  }
+
+  // The sides now have resistances of 200 and 350.
+  found = flows(channels)
+  expect found[upper_side] == -320_727 and found[lower_side] == 183_273
+}
+
+test "nothing flows in a dead end, on an island, or when there's no way out" {
+  var plan = Plan {}
+  plan.trace(0, 6, `------------`)
+  plan.trace(4, 6, `//`)
+  plan.trace(3, 11, `--`)
+  expect flows(channels_of(plan)).all(flow => flow == 0)
+
+  plan.trace(24, 6, `-`)
+  expect flows(channels_of(plan)) == List.filled(12, 504_000) + [0, 0, 0, 0, 504_000]
+  expect flows([]).is_empty()
+}
+
+// A straight channel to the middle outlet, in a tangle of others that have any width and drops.
+fn tangle(seed: u32) -> List<Channel> {
+  var rng = random.new(seed), plan = Plan {}
+  plan.trace(0, 6, `-------------`)
+  for peg in 0..peg_count {
+    for other in lattice.neighbors(peg) {
+      link = lattice.link_between(peg, other) else continue
+      if rng.below(4) == 0 { plan.draw(link) }
+      plan.resize(link, rng.below(3) - 1)
+    }
+  }
+
+  var channels = channels_of(plan)
+  for edit channel in channels {
+    if rng.below(3) == 0 and channel.room() >= 0 {
+      channel.admit(Drop { number: 0, glaze: :jade }, 0)
+    }
+  }
+
+  channels
+}
+
+// Kirchhoff's two laws have only one solution, so these two tests check the whole answer.
+test "as much oil leaves each peg as enters it, but for rounding" (seed: u32) {
+  channels = tangle(seed)
+  var surplus = List.filled(peg_count, 0)
+  surplus[lattice.inlet] = pump_flow
+  for i, flow in flows(channels) {
+    surplus[channels[i].from] -= flow
+    surplus[channels[i].to] += flow
+  }
+
+  for peg, amount in surplus {
+    expect lattice.outlet_at(peg) is not none or amount.abs() <= 3
+  }
+
+  expect (Outlet.all.sum(outlet => surplus[outlet.peg]) - pump_flow).abs() <= 8
+}
+
+test "every way back from the outlets to a peg climbs by the same pressure" (seed: u32) {
+  channels = tangle(seed)
+  found = flows(channels)
+
+  // Each pressure comes with the most that rounding the flows could have put it out by.
+  var known = Map<Int, (F64, F64)>()
+  for outlet in Outlet.all { known[outlet.peg] = (0.0, 0.0) }
+  for _ in 0..40 {
+    for i, channel in channels {
+      (fall, error) = (F64(found[i]) * channel.resistance(), 0.501 * channel.resistance())
+      match (known.get(channel.from), known.get(channel.to)) {
+        (some(from), some(to)) => expect (from.0 - to.0 - fall).abs() <= from.1 + to.1 + error
+        (some(from), none) => known[channel.to] = (from.0 - fall, from.1 + error)
+        (none, some(to)) => known[channel.from] = (to.0 + fall, to.1 + error)
+        (none, none) => {}
+      }
+    }
+  }
+
+  expect known.has(lattice.inlet)
+}
