@@ -101,6 +101,12 @@ pub fn Channel.carry(edit self, stop: Position) {
   }
 }
 
+// How far past the end the first drop would go in this tick, if nothing stopped it.
+pub fn Channel.overshoot(self) -> Size {
+  first = @riders.first() else return 0
+  max(first.at + @pace() - length, 0)
+}
+
 // How far in a new drop could be put. It's negative while the last drop is still in the way.
 pub fn Channel.room(self) -> Int {
   if @riders.last() is some(last) { last.at - gap } else { length }

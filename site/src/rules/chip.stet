@@ -1,0 +1,147 @@
+// The chip: its channels, the pump that feeds them, and the tile that they print on. Other modules
+// can change it only by `tick` and `follow`, so its claims hold whatever they do.
+import ./channel { Channel, Drop, Glaze }
+import ./fork
+import ./lattice { Peg }
+import ./oil
+import ./plan { Plan }
+import ./tile { Mark, Tile, beat }
+
+// The ticks from one drop to the next, and how many glazes take turns.
+pub type Spacing = Int where 12 <= it <= 60
+pub type GlazeCount = Int where 1 <= it <= 5
+pub data Feed { spacing: Spacing, glazes: GlazeCount }
+
+// The glaze of the drop with this number.
+pub fn Feed.glaze(self, number: Size) -> Glaze { Glaze.all[number % @glazes] }
+
+// `wait` is the ticks that the pump has spent on the next drop, and `now` is on the tile's clock.
+pub type Chip {
+  pub readonly channels: List<Channel> = [],
+  pub readonly tile: Tile = Tile {},
+  pub readonly released: Size = 0,
+  pub readonly now: Size = 0,
+  wait: Size = 0,
+}
+  // Every drop that has been released is in exactly one place, and there are no others.
+  claim every number: Int {
+    afloat(@channels, number) + @tile.copies(number)
+      == (if 0 <= number < @released { 1 } else { 0 })
+  }
+
+// How many times the drop with this number is in a channel.
+spec fn afloat(channels: [Channel], number: Int) -> Int {
+  channels.sum(channel => channel.copies(number))
+}
+
+pub fn Chip.new(plan: Plan) -> Chip {
+  var chip = Chip {}
+  chip.follow(plan)
+  chip
+}
+
+// Whether the oil has a way from the inlet to an outlet. The pump waits while it hasn't.
+pub fn Chip.is_flowing(self) -> Bool { fork.way_out(@channels, lattice.inlet) is not none }
+
+pub fn Chip.drops_afloat(self) -> Int { @channels.sum(channel => channel.riders.size) }
+
+// Moves everything on by one tick, and then works out the flow again for where the drops now are.
+pub fn Chip.tick(edit self, feed: Feed) {
+  claim @tile.marks.starts_with(old @tile.marks)
+
+  overshoots = @carry_drops()
+  for index, overshoot in overshoots { @pass_on(index, overshoot) }
+  @pump(feed)
+  @settle_flows()
+}
+
+// Returns how far past its channel's end each first drop would have gone.
+fn Chip.carry_drops(edit self) -> List<Size> {
+  claim identical(@tile, old @tile)
+
+  stops = @channels.map(channel => fork.stop_line(@channels, channel))
+  overshoots = @channels.map(channel => channel.overshoot())
+  for index in 0..@channels.size { @channels[index].carry(stops[index]) }
+  overshoots
+}
+
+// If a drop has reached the end of this channel, it's printed, or goes on by the strongest branch.
+// It waits while there's no room in that branch, and never settles for a weaker one.
+fn Chip.pass_on(edit self, index: Size, overshoot: Size) {
+  claim @tile.marks.starts_with(old @tile.marks)
+  claim only_the_strongest_gained(old @channels, @channels, (old @channels)[index].to)
+
+  if not @channels[index].has_arrival() { return }
+  peg = @channels[index].to
+  if lattice.outlet_at(peg) is some(outlet) {
+    @tile.marks.push(Mark { drop: @channels[index].let_out(), outlet, time: @now })
+    return
+  }
+
+  next = fork.way_out(@channels, peg) else return
+  if @channels[next].room() < 0 { return }
+
+  // The drop spends the rest of the tick at its new channel's pace.
+  depth = overshoot * @channels[next].pace() / max(@channels[index].pace(), 1)
+  drop = @channels[index].let_out()
+  @channels[next].admit(drop, depth)
+}
+
+// Releases a drop once `spacing` ticks have passed since the last, as soon as there's room for it.
+fn Chip.pump(edit self, feed: Feed) {
+  claim identical(@tile, old @tile)
+  claim only_the_strongest_gained(old @channels, @channels, lattice.inlet)
+
+  next = fork.way_out(@channels, lattice.inlet) else return
+  @wait = min(@wait + 1, feed.spacing)
+  @now = max(@now, @released * beat + @wait * beat / feed.spacing)
+  if @wait < feed.spacing or @channels[next].room() < 0 { return }
+
+  @channels[next].admit(Drop { number: @released, glaze: feed.glaze(@released) }, 0)
+  @released += 1
+  @wait = 0
+}
+
+spec fn only_the_strongest_gained(before: [Channel], after: [Channel], peg: Peg) -> Bool {
+  after.size == before.size and every index in 0..after.size {
+    if after[index].riders.size > before[index].riders.size {
+      fork.is_strongest(before, peg, index)
+    }
+  }
+}
+
+fn Chip.settle_flows(edit self) {
+  claim identical(@tile, old @tile)
+
+  flows = oil.flows(@channels)
+  for index in 0..@channels.size { @channels[index].set_flow(flows[index]) }
+}
+
+// Changes the channels to match a plan. The drops in any that have gone are blotted on the tile.
+pub fn Chip.follow(edit self, plan: Plan) {
+  claim @tile.marks.starts_with(old @tile.marks)
+
+  for index in reverse 0..@channels.size {
+    if plan.widths.get(@channels[index].link()) is some(width) {
+      @channels[index].width = width
+    } else {
+      @blot(index)
+    }
+  }
+
+  present = Set.of(@channels.map(channel => channel.link()))
+  for link, width in plan.widths {
+    if not present.has(link) { @channels.push(Channel(link, width)) }
+  }
+
+  @settle_flows()
+}
+
+fn Chip.blot(edit self, index: Size) {
+  claim @tile.marks.starts_with(old @tile.marks)
+
+  erased = @channels.remove(index)
+  for rider in erased.riders {
+    @tile.marks.push(Mark { drop: rider.drop, outlet: none, time: @now })
+  }
+}

@@ -1,0 +1,137 @@
+import random
+import ./channel { length }
+import ./lattice { Link }
+
+fn plan_of(routes: [(Int, Int, Str)]) -> Plan {
+  var plan = Plan {}
+  for (column, row, route) in routes { plan.trace(column, row, route) }
+  plan
+}
+
+fn Chip.run(edit self, ticks: Int, spacing: Spacing = 30) {
+  for _ in 0..ticks { @tick(Feed { spacing, glazes: 3 }) }
+}
+
+fn straight() -> Plan { plan_of([(0, 6, `-------------`)]) }
+
+// A fork whose two branches are alike, and lead to the upper and lower outlets.
+fn even_fork() -> Plan { plan_of([(0, 6, `---------////--`), (18, 6, `\\\\--`)]) }
+
+test "a straight channel prints the drops in order, a beat apart, with the glazes in turn" {
+  var chip = Chip(straight())
+  chip.run(30 * 13)
+  expect chip.released == 13 and chip.drops_afloat() == 9
+  expect chip.tile.marks.map(mark => mark.drop.glaze) == [:cobalt, :coral, :jade, :cobalt]
+
+  // Thirteen links at 5,040 a tick take 258 ticks, and a mark has the time at which its tick began.
+  expect chip.tile.marks.all(mark => mark.outlet == :middle and mark.journey() == 257 * beat / 30)
+}
+
+test "each drop turns the next one away from the branch that it took" {
+  var chip = Chip(even_fork())
+  chip.run(900, spacing: 50)
+  outlets = chip.tile.marks.filter_map(mark => mark.outlet)
+  expect outlets[..6] == [:upper, :lower, :upper, :lower, :upper, :lower]
+}
+
+test "drops shun a pinched branch until the other is crowded" {
+  var plan = even_fork()
+  plan.trace(22, 2, `-<<`)
+  var chip = Chip(plan)
+  chip.run(900, spacing: 50)
+  marks = chip.tile.marks.sorted_by(mark => mark.drop.number)
+  expect marks[..3].map(mark => mark.outlet) == [:lower, :lower, :upper]
+}
+
+test "the pump and the drops wait while the way is cut, and go on when it's mended" {
+  var chip = Chip(straight())
+  chip.run(100)
+  chip.follow(plan_of([(0, 6, `------------`)]))
+  before = chip.channels
+  chip.run(500)
+  expect not chip.is_flowing() and chip.released == 3 and chip.channels == before
+
+  chip.follow(straight())
+  chip.run(300)
+  expect chip.tile.marks.size == 4
+}
+
+test "erasing a channel blots its drops on the tile, and leaves the others afloat" {
+  var chip = Chip(straight())
+  chip.run(100)
+  chip.follow(plan_of([(0, 6, `---`)]))
+  expect chip.tile.marks.map(mark => (Int(mark.drop.number), mark.outlet)) == [(0, none)]
+  expect chip.drops_afloat() == 2
+}
+
+// Draws, erases or resizes a random link, but spares the row that joins the inlet to an outlet.
+fn meddle(edit plan: Plan, edit rng: random.Rng) {
+  peg: Peg = rng.below(lattice.peg_count)
+  around = lattice.neighbors(peg)
+  link = lattice.link_between(peg, around[rng.below(around.size)]) else panic("they're neighbors")
+  match rng.below(4) {
+    0 | 1 => plan.draw(link)
+    2 => plan.resize(link, rng.below(5) - 2)
+    else => if not straight().widths.has(link) { plan.erase(link) }
+  }
+}
+
+fn tangle(edit rng: random.Rng) -> Plan {
+  var plan = straight()
+  for _ in 0..700 { meddle(edit plan, edit rng) }
+  plan
+}
+
+// Where each drop is, as its channel and its distance from that channel's first peg.
+fn Chip.places(self) -> Map<Int, (Link, Int)> {
+  var places = Map<Int, (Link, Int)>()
+  for channel in @channels {
+    for rider in channel.riders {
+      along = if channel.from < channel.to { rider.at } else { length - rider.at }
+      places[rider.drop.number] = (channel.link(), along)
+    }
+  }
+
+  places
+}
+
+test "while a tangle is meddled with, no drop jumps, and each turn is down the strongest flow" {
+  var rng = random.new(each(1..=6))
+  var plan = tangle(edit rng)
+  var chip = Chip(plan)
+  for _ in 0..600 {
+    meddle(edit plan, edit rng)
+    chip.follow(plan)
+    expect Map.of(chip.channels, channel => (channel.link(), channel.width)) == plan.widths
+    expect chip.channels.size == plan.widths.size
+
+    (before, places) = (chip.channels, chip.places())
+    chip.run(1, spacing: 12)
+    for number, (link, along) in chip.places() {
+      (last_link, last_along) = places.get(number) else continue
+      if link == last_link {
+        expect (along - last_along).abs() <= 12_000
+        continue
+      }
+
+      left = before.first_where(channel => channel.link() == last_link) else panic("it was there")
+      entered = before.first_where(channel => channel.link() == link) else panic("it was there")
+      expect entered.from == left.to
+      expect entered.flow
+        == before.filter(other => other.from == left.to).map(other => other.flow).max()
+    }
+  }
+}
+
+// Where the oil spreads out, even the strongest branch is slow, so drops may queue as far back as
+// the pump. The queue has to keep moving.
+test "a tangle never locks up, however close the drops are" {
+  var rng = random.new(each(1..=6))
+  var chip = Chip(tangle(edit rng))
+  chip.run(3000, spacing: 12)
+  for _ in 0..6 {
+    (released, printed) = (chip.released, chip.tile.marks.size)
+    chip.run(400, spacing: 12)
+    expect chip.released > released and chip.tile.marks.size > printed
+  }
+}

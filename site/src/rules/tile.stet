@@ -1,0 +1,22 @@
+// The tile, which is as long as it needs to be, and keeps a mark for every drop that has left the
+// channels.
+import ./channel { Drop }
+import ./lattice { Outlet }
+
+// A beat is the time from one drop's release to the next's. Marks are timed in parts of a beat, so
+// that the tile's columns still line up after the spacing has been changed.
+pub const beat = 240
+
+// A mark has no outlet if its drop was blotted up from a channel that was erased.
+pub data Mark { drop: Drop, outlet: Outlet?, time: Size }
+
+// The marks are in the order that they were printed.
+pub data Tile { marks: List<Mark> = [] }
+
+// How many times the drop with this number has been printed.
+pub spec fn Tile.copies(self, number: Int) -> Int {
+  @marks.count(mark => mark.drop.number == number)
+}
+
+// How long the drop took from the inlet to the tile. The first drop is released after one beat.
+pub fn Mark.journey(self) -> Int { @time - (@drop.number + 1) * beat }
