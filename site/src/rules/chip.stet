@@ -8,7 +8,7 @@ import ./plan { Plan }
 import ./tile { Mark, Tile, beat }
 
 // The ticks from one drop to the next, and how many glazes take turns.
-pub type Spacing = Int where 12 <= it <= 60
+pub type Spacing = Int where 12 <= it <= 72
 pub type GlazeCount = Int where 1 <= it <= 5
 pub data Feed { spacing: Spacing, glazes: GlazeCount }
 
