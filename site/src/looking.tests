@@ -1,0 +1,30 @@
+// Helpers for the tests that open the page and look at its picture.
+import shading { Vec2, vec2 }
+import test_tabs { BrowserTab, TestColor, css, open_blank_tab, wait }
+import ./picture/stage { Stage }
+
+pub fn open_page(width: Int = 1000, height: Int = 640) -> BrowserTab {
+  tab = open_blank_tab()
+  tab.add_gpu()
+  tab.resize(width, height)
+  tab.visit("/")
+  wait(50ms)
+  tab
+}
+
+pub fn stage_of(tab: BrowserTab) -> Stage {
+  box = tab.bounding_box(css("canvas"))
+  Stage(F32(box.width), F32(box.height))
+}
+
+// The place at a column and a row of the lattice, or between them.
+pub fn grid(column: F32, row: F32) -> Vec2 { vec2(column / 2, row * 0.866) }
+
+pub fn color_at(tab: BrowserTab, place: Vec2) -> TestColor {
+  pixels = stage_of(tab).pixels_to(place)
+  tab.color_at(css("canvas"), F64(pixels.x), F64(pixels.y))
+}
+
+pub fn brightness(color: TestColor) -> Int { (color.r + color.g + color.b) / 3 }
+
+pub fn is_glass(color: TestColor) -> Bool { color.r < 60 and color.r + 20 < color.b < 125 }
