@@ -6,6 +6,8 @@ import ./picture/scene
 import ./rules/chip { Chip, Feed }
 import ./rules/layouts { Layout }
 
+const feed = Feed { spacing: 30, glazes: 3 }
+
 var screen: HTMLCanvasElement? = none
 var has_gpu: Bool? = none
 var chip = Chip(Layout.delta.plan())
@@ -28,9 +30,9 @@ task play {
 
   loop {
     _ = await Window.next_frame()
-    @chip.tick(Feed { spacing: 30, glazes: 3 })
+    @chip.tick(feed)
     graphics.resize_to_display(canvas)
-    scene.draw(canvas, @chip)
+    scene.draw(canvas, @chip, feed)
   }
 }
 

@@ -2,6 +2,7 @@
 import shading { Vec2, vec2 }
 import test_tabs { BrowserTab, TestColor, css, open_blank_tab, wait }
 import ./picture/stage { Stage }
+import ./rules/channel { Glaze }
 
 pub fn open_page(width: Int = 1000, height: Int = 640) -> BrowserTab {
   tab = open_blank_tab()
@@ -10,6 +11,14 @@ pub fn open_page(width: Int = 1000, height: Int = 640) -> BrowserTab {
   tab.visit("/")
   wait(50ms)
   tab
+}
+
+// A test's GPU is slow, so only the last frames of a wait are drawn.
+pub fn wait_unseen(tab: BrowserTab, time: Duration) {
+  tab.set_gpu_drawing(false)
+  wait(time)
+  tab.set_gpu_drawing(true)
+  wait(35ms)
 }
 
 pub fn stage_of(tab: BrowserTab) -> Stage {
@@ -28,3 +37,16 @@ pub fn color_at(tab: BrowserTab, place: Vec2) -> TestColor {
 pub fn brightness(color: TestColor) -> Int { (color.r + color.g + color.b) / 3 }
 
 pub fn is_glass(color: TestColor) -> Bool { color.r < 60 and color.r + 20 < color.b < 125 }
+
+pub fn is_brass(color: TestColor) -> Bool { color.r > 150 and color.r > color.g > color.b + 40 }
+
+// The glaze that a color is a shade of, if any.
+pub fn glaze_of(color: TestColor) -> Glaze? {
+  (r, g, b) = (color.r, color.g, color.b)
+  if b > 150 and r < 90 and g < 120 { return :cobalt }
+  if r > 170 and g < 110 and b < 95 { return :coral }
+  if r > 190 and g > 125 and b < 75 { return :saffron }
+  if g > 115 and r < 70 and b < g { return :jade }
+  if 100 < r < 175 and g < 80 and b > 100 { return :plum }
+  none
+}

@@ -23,7 +23,7 @@ pub table Width | bore: Int {
   wide          | 130
 }
 
-pub type Glaze = cobalt | coral | jade | saffron | plum
+pub type Glaze = cobalt | coral | saffron | jade | plum
 
 // Drops are numbered from 0, in the order that they're released.
 pub data Drop { number: Size, glaze: Glaze }

@@ -21,7 +21,7 @@ test "a straight channel prints the drops in order, a beat apart, with the glaze
   var chip = Chip(straight())
   chip.run(30 * 13)
   expect chip.released == 13 and chip.drops_afloat() == 9
-  expect chip.tile.marks.map(mark => mark.drop.glaze) == [:cobalt, :coral, :jade, :cobalt]
+  expect chip.tile.marks.map(mark => mark.drop.glaze) == [:cobalt, :coral, :saffron, :cobalt]
 
   // Thirteen links at 5,040 a tick take 258 ticks, and a mark has the time at which its tick began.
   expect chip.tile.marks.all(mark => mark.outlet == :middle and mark.journey() == 257 * beat / 30)

@@ -1,0 +1,70 @@
+// The drops that are on the move.
+import gpu
+import graphics { RenderPass }
+import shading { Quad, Rgb, Rgba, Vec2, smoothstep, vec2 }
+import ../rules/channel { Channel, length }
+import ../rules/chip { Chip, Feed }
+import ../rules/lattice
+import ../rules/tile { beat }
+import ./course { Course, Spot }
+import ./glaze
+import ./shapes { coverage, toward_lamp }
+import ./stage { Stage, place_of }
+
+pub const drop_radius: F32 = 0.185
+
+// An ellipse. `radii` are along and across its heading.
+pub data Blob { at: Vec2, heading: Vec2, radii: Vec2, color: Rgb }
+
+pub fn Blob.round(at: Vec2, radius: F32, color: Rgb) -> Blob {
+  Blob { at, heading: vec2(1, 0), radii: vec2(radius, radius), color }
+}
+
+pub fn afloat(channels: [Channel], courses: [Course]) -> List<Blob> {
+  var blobs = List<Blob>()
+  for index, channel in channels {
+    for rider in channel.riders {
+      spot = courses[index].spot(F32(rider.at) / length)
+      blobs.push(squeezed(spot, glaze.color_of(rider.drop.glaze)))
+    }
+  }
+
+  blobs
+}
+
+// A drop that's too wide for its channel grows longer.
+fn squeezed(spot: Spot, color: Rgb) -> Blob {
+  across = min(spot.radius * 0.97, drop_radius)
+  along = drop_radius * (drop_radius / across).pow(0.75) * 1.08
+  Blob { at: spot.at, heading: spot.heading, radii: vec2(along, across), color }
+}
+
+// The next drop, which swells at the inlet until it's released.
+pub fn forming(chip: Chip, feed: Feed) -> Blob {
+  progress = min(F32(chip.now - chip.released * beat) / beat, 1)
+  color = glaze.color_of(feed.glaze(chip.released))
+  Blob.round(place_of(lattice.inlet), drop_radius * max(progress, 0.01).sqrt(), color)
+}
+
+pub fn draw(edit pass: RenderPass, stage: Stage, blobs: [Blob]) {
+  pass.draw_quads(
+    gpu.Buffer.of(blobs),
+    :premultiplied,
+    blob => Quad.square(blob.at, blob.radii.x + 0.12),
+    (pixel, blob) => blob.color_at(pixel.position_2d(), stage),
+  )
+}
+
+// The offset from the center, scaled so that it's 1 long all round the rim.
+fn Blob.offset(self, at: Vec2) -> Vec2 {
+  (from_center, side) = (at - @at, @heading.perpendicular())
+  @heading * (from_center.dot(@heading) / @radii.x) + side * (from_center.dot(side) / @radii.y)
+}
+
+fn Blob.color_at(self, at: Vec2, stage: Stage) -> Rgba {
+  offset = @offset(at)
+  covered = coverage((offset.length() - 1) * @radii.y, stage.pixel_size)
+  shade = smoothstep(1.35, 0.7, @offset(at + toward_lamp * 0.04).length()) * 0.5
+  shadow = (@color * 0.2).opaque() * shade
+  shadow.mix(glaze.dome(@color, offset).opaque(), covered)
+}
