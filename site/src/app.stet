@@ -3,14 +3,20 @@ import browser
 import gpu
 import graphics
 import ./picture/scene
-import ./rules/chip { Chip, Feed }
+import ./rules/chip { Feed }
+import ./rules/experiment { Experiment }
 import ./rules/layouts { Layout }
-
-const feed = Feed { spacing: 30, glazes: 3 }
 
 var screen: HTMLCanvasElement? = none
 var has_gpu: Bool? = none
-var chip = Chip(Layout.delta.plan())
+var is_paused = Window.matches_media("(prefers-reduced-motion: reduce)")
+var experiment = opening()
+
+fn opening() -> Experiment {
+  var first = Experiment(Layout.delta.plan(), Feed { spacing: 42, glazes: 3 })
+  first.run(300 * 42)
+  first
+}
 
 // A browser may take its GPU away, as after a long sleep, and then have none for a while.
 task find_gpu {
@@ -30,9 +36,9 @@ task play {
 
   loop {
     _ = await Window.next_frame()
-    @chip.tick(feed)
+    if not @is_paused { @experiment.run(1) }
     graphics.resize_to_display(canvas)
-    scene.draw(canvas, @chip, feed)
+    scene.draw(canvas, @experiment, 26)
   }
 }
 

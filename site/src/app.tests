@@ -1,8 +1,10 @@
 import shading { vec2 }
 import test_tabs { open_tab, wait }
-import ./looking {
-  brightness, color_at, glaze_of, grid, is_brass, is_glass, open_page, wait_unseen,
-}
+import ./looking { brightness, color_at, glaze_of, grid, is_brass, is_glass, open_page, stage_of }
+import ./picture/course
+import ./picture/fittings
+import ./picture/sheet { Sheet }
+import ./rules/channel { length }
 
 with test_tabs
 
@@ -14,26 +16,57 @@ test "channels are cut in the glass, and are brighter where more oil runs" {
   expect is_glass(color_at(tab, grid(3, 10)))
 }
 
+test "the inlet and the outlets have brass rings" {
+  tab = open_page()
+  for port in [grid(0, 6), grid(26, 2), grid(26, 6), grid(26, 10)] {
+    expect is_brass(color_at(tab, port + vec2(0, 0.33)))
+  }
+}
+
+test "a needle points down the branch that's emptier" {
+  tab = open_page()
+  expect fittings.needles(opening().chip.channels)
+    .any(needle => needle.at.x == 2 and needle.heading.y > 0)
+
+  on_needle = grid(4.3, 6.3)
+  expect brightness(color_at(tab, on_needle)) < brightness(color_at(tab, grid(4.7, 6.7))) - 30
+}
+
+test "every drop is drawn where it is, in its own glaze" {
+  (tab, chip) = (open_page(), opening().chip)
+  courses = course.courses(chip.channels)
+  var seen = 0
+  for index, channel in chip.channels {
+    for rider in channel.riders {
+      at = courses[index].spot(F32(rider.at) / length).at
+      if not 0.5 < at.x < 12.5 { continue }  // The rings hide these.
+      expect glaze_of(color_at(tab, at)) == rider.drop.glaze
+      seen += 1
+    }
+  }
+
+  expect seen > 15
+}
+
+test "each outlet's latest arrivals are printed in its own band of the tile" {
+  (tab, chip) = (open_page(), opening().chip)
+  sheet = Sheet(stage_of(tab).tile, chip, 26, 0)
+  landed = chip.tile.marks.filter(mark => sheet.flight_of(mark) >= 1)
+  for k, band in sheet.bands {
+    for mark in landed.filter(mark => mark.outlet == band.outlet).reversed()[..3] {
+      at = sheet.place_of(mark) else panic("its band is showing")
+      expect glaze_of(color_at(tab, at)) == mark.drop.glaze
+      expect (at.y - sheet.tile.top_left.y) / sheet.tile.size.y * 3 - F32(k) > 0.5
+    }
+  }
+
+  // The end of the latest row is still bare.
+  expect sheet.bands.size == 3
+  expect brightness(color_at(tab, sheet.bands[0].area.bottom_right() - vec2(0.5, 0.16))) > 220
+}
+
 test "a browser without WebGPU is told so" {
   tab = open_tab("/")
   wait(50ms)
   expect tab.is_visible("This page needs a browser that has WebGPU.")
-}
-
-test "the inlet and the outlets have brass rings, and a needle shows the way at a fork" {
-  tab = open_page()
-  for port in [grid(0, 6), grid(26, 2), grid(26, 6), grid(26, 10)] {
-    expect is_brass(color_at(tab, port + vec2(0, -0.33)))
-  }
-
-  expect brightness(color_at(tab, grid(4.3, 5.7))) < brightness(color_at(tab, grid(4.3, 6.3))) - 40
-}
-
-// Drops are a link and a half apart, so the stem always has one once the first is out.
-test "drops are carried down the stem" {
-  tab = open_page()
-  wait_unseen(tab, 1s)
-  expect List
-    .filled_by(14, k => grid(1 + F32(k) * 0.25, 6))
-    .any(place => glaze_of(color_at(tab, place)) is not none)
 }

@@ -4,9 +4,11 @@ import test_tabs { BrowserTab, TestColor, css, open_blank_tab, wait }
 import ./picture/stage { Stage }
 import ./rules/channel { Glaze }
 
+// The page opens paused for someone who prefers less motion, so a test knows just what it shows.
 pub fn open_page(width: Int = 1000, height: Int = 640) -> BrowserTab {
   tab = open_blank_tab()
   tab.add_gpu()
+  tab.set_reduced_motion(true)
   tab.resize(width, height)
   tab.visit("/")
   wait(50ms)

@@ -1,7 +1,7 @@
 // The drops that are on the move.
 import gpu
 import graphics { RenderPass }
-import shading { Quad, Rgb, Rgba, Vec2, smoothstep, vec2 }
+import shading { Quad, Rgb, Rgba, Vec2, mix, smoothstep, vec2 }
 import ../rules/channel { Channel, length }
 import ../rules/chip { Chip, Feed }
 import ../rules/lattice
@@ -9,6 +9,7 @@ import ../rules/tile { beat }
 import ./course { Course, Spot }
 import ./glaze
 import ./shapes { coverage, toward_lamp }
+import ./sheet { Sheet }
 import ./stage { Stage, place_of }
 
 pub const drop_radius: F32 = 0.185
@@ -44,6 +45,24 @@ pub fn forming(chip: Chip, feed: Feed) -> Blob {
   progress = min(F32(chip.now - chip.released * beat) / beat, 1)
   color = glaze.color_of(feed.glaze(chip.released))
   Blob.round(place_of(lattice.inlet), drop_radius * max(progress, 0.01).sqrt(), color)
+}
+
+// The drops that have left an outlet, and are hopping across to their places on the tile.
+pub fn in_flight(chip: Chip, sheet: Sheet) -> List<Blob> {
+  var blobs = List<Blob>()
+  for mark in reverse chip.tile.marks {
+    progress = sheet.flight_of(mark)
+    if progress >= 1 { break }
+
+    outlet = mark.outlet else continue
+    landing = sheet.place_of(mark) else continue
+    height = 4 * progress * (1 - progress)
+    at = place_of(outlet.peg).mix(landing, smoothstep(0, 1, progress)) - vec2(0, height * 0.45)
+    radius = mix(drop_radius, sheet.bead_radii().x, progress) + height * 0.06
+    blobs.push(Blob.round(at, radius, glaze.color_of(mark.drop.glaze)))
+  }
+
+  blobs
 }
 
 pub fn draw(edit pass: RenderPass, stage: Stage, blobs: [Blob]) {

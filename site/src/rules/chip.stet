@@ -21,6 +21,7 @@ pub type Chip {
   pub readonly tile: Tile = Tile {},
   pub readonly released: Size = 0,
   pub readonly now: Size = 0,
+  pub readonly ticks: Size = 0,
   wait: Size = 0,
 }
   // Every drop that has been released is in exactly one place, and there are no others.
@@ -49,6 +50,7 @@ pub fn Chip.drops_afloat(self) -> Int { @channels.sum(channel => channel.riders.
 pub fn Chip.tick(edit self, feed: Feed) {
   claim @tile.marks.starts_with(old @tile.marks)
 
+  @ticks += 1
   overshoots = @carry_drops()
   for index, overshoot in overshoots { @pass_on(index, overshoot) }
   @pump(feed)
@@ -74,7 +76,7 @@ fn Chip.pass_on(edit self, index: Size, overshoot: Size) {
   if not @channels[index].has_arrival() { return }
   peg = @channels[index].to
   if lattice.outlet_at(peg) is some(outlet) {
-    @tile.marks.push(Mark { drop: @channels[index].let_out(), outlet, time: @now })
+    @tile.marks.push(Mark { drop: @channels[index].let_out(), outlet, time: @now, tick: @ticks })
     return
   }
 
@@ -142,6 +144,6 @@ fn Chip.blot(edit self, index: Size) {
 
   erased = @channels.remove(index)
   for rider in erased.riders {
-    @tile.marks.push(Mark { drop: rider.drop, outlet: none, time: @now })
+    @tile.marks.push(Mark { drop: rider.drop, outlet: none, time: @now, tick: @ticks })
   }
 }

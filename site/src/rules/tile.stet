@@ -7,8 +7,9 @@ import ./lattice { Outlet }
 // that the tile's columns still line up after the spacing has been changed.
 pub const beat = 240
 
-// A mark has no outlet if its drop was blotted up from a channel that was erased.
-pub data Mark { drop: Drop, outlet: Outlet?, time: Size }
+// A mark has no outlet if its drop was blotted up from a channel that was erased. Its `time`
+// stands still while the pump does, and its `tick` doesn't.
+pub data Mark { drop: Drop, outlet: Outlet?, time: Size, tick: Size = 0 }
 
 // The marks are in the order that they were printed.
 pub data Tile { marks: List<Mark> = [] }
