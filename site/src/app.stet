@@ -1,22 +1,14 @@
-// The page. It keeps the chip running, and draws it on each frame.
+// The page. It keeps the experiment running, and draws it on each frame.
 import browser
 import gpu
 import graphics
+import widgets/tooltips
+import ./controls
 import ./picture/scene
-import ./rules/chip { Feed }
-import ./rules/experiment { Experiment }
-import ./rules/layouts { Layout }
+import ./studio
 
 var screen: HTMLCanvasElement? = none
 var has_gpu: Bool? = none
-var is_paused = Window.matches_media("(prefers-reduced-motion: reduce)")
-var experiment = opening()
-
-fn opening() -> Experiment {
-  var first = Experiment(Layout.delta.plan(), Feed { spacing: 42, glazes: 3 })
-  first.run(300 * 42)
-  first
-}
 
 // A browser may take its GPU away, as after a long sleep, and then have none for a while.
 task find_gpu {
@@ -34,23 +26,44 @@ task find_gpu {
 task play {
   run while @has_gpu == true and @screen is some(canvas)
 
+  var last_frame = await Window.next_frame()
   loop {
-    _ = await Window.next_frame()
-    if not @is_paused { @experiment.run(1) }
+    now = await Window.next_frame()
+
+    // A hidden tab gets no frames, so the gap is limited.
+    studio.advance(min(now - last_frame, 50.0) / 1000.0)
+    last_frame = now
     graphics.resize_to_display(canvas)
-    scene.draw(canvas, @experiment, 26)
+    scene.draw(canvas, studio.experiment, studio.row_beats)
   }
 }
 
 view Page() {
-  <main>
-    <canvas
-      role="img"
-      aria-label="Channels of oil in a glass plate"
-      on.mount={@screen = element}
-    ></canvas>
-    if @has_gpu == false {
-      <p role="alert">"This page needs a browser that has WebGPU."</p>
-    }
+  <main class="dark">
+    <header>
+      <hgroup>
+        <h1>"Drops That Block the Way"</h1>
+        <p>"Each drop takes the faster branch, and slows it for those behind."</p>
+      </hgroup>
+      <controls.Layouts/>
+    </header>
+    <div class="bench">
+      <canvas
+        role="img"
+        aria-label="Drops of glaze run through channels in a glass plate, and are printed in rows on a tile."
+        on.mount={@screen = element}
+      ></canvas>
+      if @has_gpu == false {
+        <p role="alert">"This page needs a browser that has WebGPU."</p>
+      }
+    </div>
+    <div class="captions">
+      <controls.Reading/>
+    </div>
+    <footer>
+      <controls.Dials/>
+      <controls.Playback/>
+    </footer>
+    <tooltips.Tooltips/>
   </main>
 }

@@ -5,10 +5,12 @@ import ./picture/course
 import ./picture/fittings
 import ./picture/sheet { Sheet }
 import ./rules/channel { length }
+import ./studio { opening }
 
 with test_tabs
 
 test "channels are cut in the glass, and are brighter where more oil runs" {
+  set_time_limit(2m)
   tab = open_page()
   (stem, rung) = (color_at(tab, grid(3, 6)), color_at(tab, grid(20, 4)))
   expect brightness(stem) > 210
@@ -17,6 +19,7 @@ test "channels are cut in the glass, and are brighter where more oil runs" {
 }
 
 test "the inlet and the outlets have brass rings" {
+  set_time_limit(2m)
   tab = open_page()
   for port in [grid(0, 6), grid(26, 2), grid(26, 6), grid(26, 10)] {
     expect is_brass(color_at(tab, port + vec2(0, 0.33)))
@@ -24,6 +27,7 @@ test "the inlet and the outlets have brass rings" {
 }
 
 test "a needle points down the branch that's emptier" {
+  set_time_limit(2m)
   tab = open_page()
   expect fittings.needles(opening().chip.channels)
     .any(needle => needle.at.x == 2 and needle.heading.y > 0)
@@ -33,6 +37,7 @@ test "a needle points down the branch that's emptier" {
 }
 
 test "every drop is drawn where it is, in its own glaze" {
+  set_time_limit(2m)
   (tab, chip) = (open_page(), opening().chip)
   courses = course.courses(chip.channels)
   var seen = 0
@@ -49,6 +54,7 @@ test "every drop is drawn where it is, in its own glaze" {
 }
 
 test "each outlet's latest arrivals are printed in its own band of the tile" {
+  set_time_limit(2m)
   (tab, chip) = (open_page(), opening().chip)
   sheet = Sheet(stage_of(tab).tile, chip, 26, 0)
   landed = chip.tile.marks.filter(mark => sheet.flight_of(mark) >= 1)

@@ -23,7 +23,7 @@ pub fn draw(canvas: HTMLCanvasElement, experiment: Experiment, row_beats: RowBea
     pass.camera = stage.camera
     glass.draw(edit pass, stage, oil)
     fittings.draw_needles(edit pass, stage, chip.channels)
-    drops.draw(edit pass, stage, drops.afloat(chip.channels, courses) + [drops.forming(chip, feed)])
+    drops.draw(edit pass, stage, [drops.forming(chip, feed)] + drops.afloat(chip.channels, courses))
     fittings.draw_ports(edit pass, stage)
     ceramic.draw(edit pass, stage, sheet)
     strokes.draw(edit pass, stage, strokes.printed(sheet, chip))

@@ -3,12 +3,21 @@
 import shading { Vec2, random, smoothstep, vec2 }
 import ../rules/chip { Chip }
 import ../rules/lattice { Outlet }
+import ../rules/rhythm { Rhythm }
 import ../rules/tile { Mark, beat }
 import ./shapes { Rect }
 
 // How many beats a row holds. A repeat makes straight columns when a row holds a whole number of
 // its turns.
 pub type RowBeats = Int where 12 <= it <= 60
+
+pub const usual_row: RowBeats = 24
+
+// The whole number of turns that's nearest to a usual row.
+pub fn fitting(found: Rhythm) -> RowBeats? {
+  :repeats(period) = found else return none
+  RowBeats.of(period * max((usual_row + period / 2) / period, 1))
+}
 
 const row_height: F32 = 0.33
 const border: F32 = 0.6

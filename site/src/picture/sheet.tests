@@ -42,3 +42,11 @@ test "scrolling back shows the first marks again" {
   expect not Sheet(slab, chip, 12, 0).visible(chip.tile.marks).has(first)
   expect Sheet(slab, chip, 12, 10).visible(chip.tile.marks).has(first)
 }
+
+test "every repeat has a row that holds whole turns of it" {
+  period = each(1..=rhythm.longest_repeat)
+  expect fitting(:repeats(period)) is some(beats) and beats % period == 0
+}
+
+expect [1, 7, 13, 19].map(period => fitting(:repeats(period))) == [24, 21, 26, 19]
+expect fitting(:disorder) is none

@@ -4,10 +4,10 @@ import ./plan { Plan }
 
 pub table Layout | title: Str  | spacing: Spacing {
   ring           | "Loop"      | 30
-  necklace       | "Necklace"  | 30
-  ladder         | "Ladder"    | 30
-  delta          | "Delta"     | 30
-  honeycomb      | "Honeycomb" | 30
+  necklace       | "Necklace"  | 28
+  ladder         | "Ladder"    | 26
+  delta          | "Delta"     | 42
+  honeycomb      | "Honeycomb" | 26
 }
 
 pub fn Layout.plan(self) -> Plan {

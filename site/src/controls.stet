@@ -1,0 +1,114 @@
+// The buttons, sliders and readings round the picture.
+import icons { Icon }
+import ./rules/layouts { Layout }
+import ./rules/rhythm { Rhythm }
+import ./studio { Speed }
+
+pub view Layouts() {
+  <div class="segmented" role="group" aria-label="Layouts">
+    for layout in Layout.all {
+      <button
+        aria-pressed={studio.experiment.plan == layout.plan()}
+        on.click={studio.load(layout.plan(), layout.spacing)}
+      >
+        {layout.title}
+      </button>
+    }
+  </div>
+}
+
+pub view Dials() {
+  live feed = studio.experiment.feed
+  live seconds_apart = F64(@feed.spacing) / F64(studio.ticks_per_second)
+
+  <div class="dials">
+    <label>
+      <span>"Spacing" <output id="spacing">"{@seconds_apart.to_fixed(2)} s"</output></span>
+      <input
+        type="range"
+        aria-label="Spacing"
+        min="12"
+        max="72"
+        value={@feed.spacing}
+        on.input={studio.set_spacing(value)}
+      />
+    </label>
+    <label class="short">
+      <span>"Glazes" <output id="glazes">"{@feed.glazes}"</output></span>
+      <input
+        type="range"
+        aria-label="Glazes"
+        min="1"
+        max="5"
+        value={@feed.glazes}
+        on.input={studio.set_glazes(value)}
+      />
+    </label>
+    <label>
+      <span>"Row" <output id="row">"{studio.row_beats} drops"</output></span>
+      <input
+        type="range"
+        aria-label="Row"
+        min="12"
+        max="60"
+        value={studio.row_beats}
+        on.input={studio.set_row_beats(value)}
+      />
+    </label>
+    <button
+      class="ghost"
+      aria-pressed={studio.fits_rows}
+      data-tip="Fit the rows to the repeat"
+      on.click={studio.toggle_fit()}
+    >
+      "Fit"
+    </button>
+  </div>
+}
+
+pub view Playback() {
+  <div class="segmented" role="group" aria-label="Speed">
+    <button aria-label="Pause" aria-pressed={studio.is_paused} on.click={studio.toggle_pause()}>
+      <Icon name={icons.pause}/>
+    </button>
+    for speed in Speed.all {
+      <button
+        aria-pressed={studio.speed == speed and not studio.is_paused}
+        on.click={studio.set_speed(speed)}
+      >
+        "{speed.times}×"
+      </button>
+    }
+  </div>
+}
+
+pub view Reading() {
+  live released = studio.experiment.chip.released
+  live afloat = studio.experiment.chip.drops_afloat()
+  live printed = studio.experiment.chip.tile.marks.size
+
+  <p class="reading">
+    <strong>
+      if studio.experiment.chip.is_flowing() {
+        {describe(studio.rhythm)}
+      } else {
+        "No way to an outlet"
+      }
+    </strong>
+    <span>
+      "{@released.with_commas()} released = {@afloat} in channels + {@printed.with_commas()} printed"
+    </span>
+  </p>
+}
+
+fn describe(found: Rhythm) -> Text {
+  match found {
+    :too_soon => "Watching for a repeat…"
+    :repeats(1) => "A steady beat"
+    :repeats(period) if period <= 6 => "A steady rhythm of {period} drops"
+    :repeats(period) => "Repeats every {period} drops"
+    :disorder => "No repeat in sight"
+  }
+}
+
+expect describe(:repeats(1)) == "A steady beat"

@@ -1,0 +1,60 @@
+import test_tabs { BrowserTab, css, open_tab }
+import ./looking { open_page, wait_unseen }
+
+with test_tabs
+
+fn verdict(tab: BrowserTab) -> List<Text> { tab.texts(css(".reading strong")) }
+fn tally(tab: BrowserTab) -> Text { tab.texts(css(".reading span")).join("") }
+fn dials(tab: BrowserTab) -> List<Text> { tab.texts(css("output")) }
+
+test "the page opens on a long repeat, with rows to fit it, and every drop accounted for" {
+  tab = open_tab("/")
+  expect verdict(tab) == ["Repeats every 26 drops"]
+  expect tally(tab) == "300 released = 26 in channels + 274 printed"
+  expect dials(tab) == ["0.70 s", "3", "26 drops"]
+  expect tab.attribute("Delta", "aria-pressed") == "true"
+}
+
+test "a layout brings its own spacing and rhythm" {
+  tab = open_tab("/")
+  tab.click("Honeycomb")
+  expect verdict(tab) == ["No repeat in sight"]
+  expect dials(tab) == ["0.43 s", "3", "24 drops"]
+  expect tab.texts(css("header [aria-pressed=true]")) == ["Honeycomb"]
+}
+
+test "setting the row by hand stops it fitting, until Fit is pressed" {
+  tab = open_tab("/")
+  tab.type("Row", "40")
+  tab.type("Glazes", "5")
+  expect dials(tab) == ["0.70 s", "5", "40 drops"]
+  expect tab.attribute("Fit", "aria-pressed") == "false"
+
+  tab.click("Fit")
+  expect dials(tab) == ["0.70 s", "5", "26 drops"]
+}
+
+test "a new spacing has the page watch for a new repeat" {
+  tab = open_tab("/")
+  tab.type("Spacing", "30")
+  expect dials(tab)[0] == "0.50 s"
+  expect verdict(tab) == ["Watching for a repeat…"]
+}
+
+test "drops are released at the chosen speed, and none while it's paused" {
+  set_time_limit(2m)
+  tab = open_page(width: 640, height: 480)
+  wait_unseen(tab, 1s)
+  expect tally(tab).starts_with("300 released")
+
+  // A drop is released every 0.7 seconds, and each wait takes two frames more than it says.
+  tab.click("1×")
+  wait_unseen(tab, 1500ms)
+  expect tally(tab).starts_with("302 released")
+
+  tab.click("20×")
+  wait_unseen(tab, 670ms)
+  tab.click("Pause")
+  wait_unseen(tab, 500ms)
+  expect tally(tab).starts_with("322 released")
+}

@@ -1,0 +1,77 @@
+// The page's state: the experiment, how fast it runs, and how its tile is shown.
+import ./picture/sheet { RowBeats }
+import ./rules/chip { Feed, GlazeCount, Spacing }
+import ./rules/experiment { Experiment }
+import ./rules/layouts { Layout }
+import ./rules/plan { Plan }
+import ./rules/rhythm { Rhythm }
+
+pub const ticks_per_second = 60
+
+// A layout has already run for this many beats when it appears.
+const head_start = 300
+
+pub table Speed | times: Int {
+  normal        | 1
+  fast          | 4
+  rush          | 20
+}
+
+pub var experiment = opening()
+pub var rhythm: Rhythm = @experiment.rhythm()
+pub var speed = Speed.normal
+pub var is_paused = Window.matches_media("(prefers-reduced-motion: reduce)")
+
+// While `fits_rows` is on, the rows follow the length of the repeat.
+pub var row_beats: RowBeats = sheet.fitting(@rhythm) else sheet.usual_row
+pub var fits_rows = true
+
+// The part of a tick that's left over from the last frame. It starts between two whole ticks, so
+// that jitter in the frames' times doesn't make them run none and two by turns.
+var unspent = 0.5
+
+pub fn opening() -> Experiment {
+  var first = Experiment(Layout.delta.plan(), Feed { spacing: Layout.delta.spacing, glazes: 3 })
+  first.run(head_start * first.feed.spacing)
+  first
+}
+
+pub fn advance(seconds: F64) {
+  if @is_paused { return }
+
+  @unspent += seconds * F64(ticks_per_second * @speed.times)
+  ticks = @unspent.to_int_clamped()
+  @unspent -= F64(ticks)
+
+  printed = @experiment.chip.tile.marks.size
+  @experiment.run(ticks)
+  if @experiment.chip.tile.marks.size != printed { read_rhythm() }
+}
+
+fn read_rhythm() {
+  @rhythm = @experiment.rhythm()
+  if @fits_rows and sheet.fitting(@rhythm) is some(beats) { @row_beats = beats }
+}
+
+pub fn load(plan: Plan, spacing: Spacing) {
+  @experiment.start_over(plan, spacing, head_start)
+  if @fits_rows { @row_beats = sheet.usual_row }
+  read_rhythm()
+}
+
+pub fn toggle_pause() { @is_paused = not @is_paused }
+pub fn set_speed(chosen: Speed) { (@speed, @is_paused) = (chosen, false) }
+
+pub fn set_spacing(spacing: Spacing) {
+  @experiment.set_spacing(spacing)
+  read_rhythm()
+}
+
+pub fn set_glazes(glazes: GlazeCount) { @experiment.set_glazes(glazes) }
+
+pub fn set_row_beats(beats: RowBeats) { (@row_beats, @fits_rows) = (beats, false) }
+
+pub fn toggle_fit() {
+  @fits_rows = not @fits_rows
+  read_rhythm()
+}
