@@ -39,6 +39,8 @@ canvas { position: absolute; inset: 0; width: 100%; height: 100%; touch-action: 
 .reading { display: flex; align-items: baseline; gap: 0 1rem; font-variant-numeric: tabular-nums; }
 .reading strong { font: 500 1.15rem var(--font-heading); color: #f0c36d; white-space: nowrap; }
 
+.tools { display: flex; align-items: center; gap: 0.25rem; }
+
 .dials { display: flex; align-items: center; gap: 1.1rem; }
 .dials label { width: 9.5rem; gap: 0; }
 .dials label.short { width: 5.5rem; }

@@ -4,6 +4,7 @@ import gpu
 import graphics
 import widgets/tooltips
 import ./controls
+import ./hand
 import ./picture/scene
 import ./studio
 
@@ -34,7 +35,7 @@ task play {
     studio.advance(min(now - last_frame, 50.0) / 1000.0)
     last_frame = now
     graphics.resize_to_display(canvas)
-    scene.draw(canvas, studio.experiment, studio.row_beats)
+    scene.draw(canvas, studio.experiment, studio.row_beats, hand.cursor_now())
   }
 }
 
@@ -52,15 +53,22 @@ view Page() {
         role="img"
         aria-label="Drops of glaze run through channels in a glass plate, and are printed in rows on a tile."
         on.mount={@screen = element}
+        on.pointerdown={hand.press(event)}
+        on.pointermove={hand.move(event)}
+        on.pointerup={hand.lift(event)}
+        on.pointercancel={hand.let_go()}
+        on.pointerleave={hand.leave()}
       ></canvas>
       if @has_gpu == false {
         <p role="alert">"This page needs a browser that has WebGPU."</p>
       }
     </div>
     <div class="captions">
+      <p class="hint">{hand.tool.hint}</p>
       <controls.Reading/>
     </div>
     <footer>
+      <controls.Tools/>
       <controls.Dials/>
       <controls.Playback/>
     </footer>

@@ -1,10 +1,13 @@
 import shading { vec2 }
 import test_tabs { open_tab, wait }
-import ./looking { brightness, color_at, glaze_of, grid, is_brass, is_glass, open_page, stage_of }
+import ./looking {
+  brightness, color_at, glaze_of, grid, is_brass, is_glass, open_page, point_at, stage_of, stroke,
+}
 import ./picture/course
 import ./picture/fittings
 import ./picture/sheet { Sheet }
-import ./rules/channel { length }
+import ./rules/channel { Drop, length }
+import ./rules/tile { Mark }
 import ./studio { opening }
 
 with test_tabs
@@ -75,4 +78,49 @@ test "a browser without WebGPU is told so" {
   tab = open_tab("/")
   wait(50ms)
   expect tab.is_visible("This page needs a browser that has WebGPU.")
+}
+
+test "a drawn channel appears where it was dragged, and Undo takes it away" {
+  set_time_limit(2m)
+  tab = open_page()
+  expect tab.is_disabled("Undo")
+  stroke(tab, [grid(7, 9), grid(4, 12), grid(14, 12), grid(13, 11)])
+  wait(20ms)
+  expect brightness(color_at(tab, grid(9, 12))) > 130
+  expect tab.is_visible("Watching for a repeat…")
+
+  tab.click("Undo")
+  wait(20ms)
+  expect is_glass(color_at(tab, grid(9, 12)))
+  expect tab.is_disabled("Undo") and tab.is_enabled("Redo")
+}
+
+test "a pinch narrows the channel, and the pointer outlines what it will touch" {
+  set_time_limit(2m)
+  tab = open_page()
+  (middle, near_wall) = (grid(19, 6), grid(19, 6) + vec2(0, 0.15))
+  expect brightness(color_at(tab, near_wall)) > 150
+
+  tab.click("Pinch")
+  for _ in 0..3 { stroke(tab, [middle]) }
+  point_at(tab, grid(17, 6))
+  wait(20ms)
+  expect brightness(color_at(tab, near_wall)) < 110 and brightness(color_at(tab, middle)) > 130
+  expect is_brass(color_at(tab, grid(17, 6) + vec2(0, 0.34)))
+}
+
+test "erasing the stem stops the flow, and blots its drops on the tile" {
+  set_time_limit(2m)
+  tab = open_page()
+  tab.click("Erase")
+  stroke(tab, [grid(0.5, 6), grid(3.2, 6)])
+  wait(20ms)
+  expect tab.is_visible("No way to an outlet")
+  expect tab.is_visible("300 released = 25 in channels + 275 printed")
+  expect is_glass(color_at(tab, grid(3, 6)))
+
+  // Drops are just over two links apart, so the stem held only the 300th, which is the third glaze.
+  sheet = Sheet(stage_of(tab).tile, opening().chip, 26, 0)
+  blot = Mark { drop: Drop { number: 299, glaze: :saffron }, outlet: none, time: 0 }
+  expect glaze_of(color_at(tab, sheet.place_of_blot(blot))) == :saffron
 }

@@ -1,8 +1,10 @@
 // The buttons, sliders and readings round the picture.
 import icons { Icon }
+import ./hand
 import ./rules/layouts { Layout }
 import ./rules/rhythm { Rhythm }
 import ./studio { Speed }
+import ./tools { Tool }
 
 pub view Layouts() {
   <div class="segmented" role="group" aria-label="Layouts">
@@ -14,6 +16,42 @@ pub view Layouts() {
         {layout.title}
       </button>
     }
+  </div>
+}
+
+pub view Tools() {
+  <div class="tools">
+    <div class="segmented" role="group" aria-label="Tools">
+      for tool in Tool.all {
+        <button aria-pressed={hand.tool == tool} on.click={hand.pick_up(tool)}>
+          match tool {
+            :draw => <Icon name={icons.pencil}/>
+            :pinch => <Icon name={icons.fold_vertical}/>
+            :widen => <Icon name={icons.unfold_vertical}/>
+            :erase => <Icon name={icons.eraser}/>
+          }
+          {tool.title}
+        </button>
+      }
+    </div>
+    <button
+      class="ghost icon"
+      aria-label="Undo"
+      data-tip="Undo"
+      disabled={not studio.experiment.can_undo()}
+      on.click={studio.undo()}
+    >
+      <Icon name={icons.undo_2}/>
+    </button>
+    <button
+      class="ghost icon"
+      aria-label="Redo"
+      data-tip="Redo"
+      disabled={not studio.experiment.can_redo()}
+      on.click={studio.redo()}
+    >
+      <Icon name={icons.redo_2}/>
+    </button>
   </div>
 }
 

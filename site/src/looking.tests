@@ -36,6 +36,20 @@ pub fn color_at(tab: BrowserTab, place: Vec2) -> TestColor {
   tab.color_at(css("canvas"), F64(pixels.x), F64(pixels.y))
 }
 
+pub fn point_at(tab: BrowserTab, place: Vec2) {
+  pixels = stage_of(tab).pixels_to(place)
+  tab.point_at(css("canvas"), F64(pixels.x), F64(pixels.y))
+}
+
+// Presses at the first place, lets go at the last, and moves off the plate.
+pub fn stroke(tab: BrowserTab, path: [Vec2]) {
+  point_at(tab, path[0])
+  tab.pointer_down()
+  for place in path[1..] { point_at(tab, place) }
+  tab.pointer_up()
+  tab.hover(css("h1"))
+}
+
 pub fn brightness(color: TestColor) -> Int { (color.r + color.g + color.b) / 3 }
 
 pub fn is_glass(color: TestColor) -> Bool { color.r < 60 and color.r + 20 < color.b < 125 }

@@ -59,6 +59,23 @@ pub fn load(plan: Plan, spacing: Spacing) {
   read_rhythm()
 }
 
+pub fn redraw(plan: Plan) {
+  @experiment.redraw(plan)
+  read_rhythm()
+}
+
+pub fn finish_stroke(before: Plan) { @experiment.finish_stroke(before) }
+
+pub fn undo() {
+  @experiment.undo()
+  read_rhythm()
+}
+
+pub fn redo() {
+  @experiment.redo()
+  read_rhythm()
+}
+
 pub fn toggle_pause() { @is_paused = not @is_paused }
 pub fn set_speed(chosen: Speed) { (@speed, @is_paused) = (chosen, false) }
 

@@ -4,6 +4,7 @@ import graphics { Frame }
 import shading
 import ../rules/experiment { Experiment }
 import ./course
+import ./cursor { Cursor }
 import ./drops
 import ./fittings
 import ./glass
@@ -12,7 +13,12 @@ import ./sheet { RowBeats, Sheet }
 import ./stage { Stage }
 import ./strokes
 
-pub fn draw(canvas: HTMLCanvasElement, experiment: Experiment, row_beats: RowBeats) {
+pub fn draw(
+  canvas: HTMLCanvasElement,
+  experiment: Experiment,
+  row_beats: RowBeats,
+  pointing: Cursor?,
+) {
   (chip, feed) = (experiment.chip, experiment.feed)
   var frame = Frame(canvas)
   stage = Stage(F32(frame.width), F32(frame.height))
@@ -28,5 +34,6 @@ pub fn draw(canvas: HTMLCanvasElement, experiment: Experiment, row_beats: RowBea
     ceramic.draw(edit pass, stage, sheet)
     strokes.draw(edit pass, stage, strokes.printed(sheet, chip))
     drops.draw(edit pass, stage, drops.in_flight(chip, sheet))
+    if pointing is some(outline) { cursor.draw(edit pass, stage, [outline]) }
   })
 }

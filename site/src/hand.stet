@@ -1,0 +1,80 @@
+// The person's hand: the tool that it holds, where it is, and the stroke that it's making.
+import shading { Vec2, vec2 }
+import ./picture/cursor { Cursor }
+import ./picture/stage { Stage, place_of, plate }
+import ./studio
+import ./tools { Gesture, Tool }
+
+pub var tool = Tool.draw
+var at: Vec2? = none
+var gesture: Gesture? = none
+
+// Only the pointer that pressed first is heard, so that a second finger can't scribble.
+var pressed_by: Int? = none
+
+pub fn pick_up(chosen: Tool) { @tool = chosen }
+
+fn place_under(event: PointerEvent) -> Vec2 {
+  Stage(F32(event.width), F32(event.height)).place_at(vec2(F32(event.x), F32(event.y)))
+}
+
+pub fn press(event: PointerEvent) {
+  if @pressed_by is not none or event.button != 0 { return }
+  place = place_under(event)
+  (@pressed_by, @at) = (event.id, place)
+  if plate.distance(place) > 0 { return }
+
+  stroke = Gesture.begin(@tool, place, studio.experiment.plan)
+  studio.redraw(stroke.plan)
+  @gesture = stroke
+}
+
+pub fn move(event: PointerEvent) {
+  if @pressed_by is some(id) and id != event.id { return }
+  place = place_under(event)
+  @at = place
+  if edit @gesture is some(stroke) {
+    stroke.move_to(place)
+    studio.redraw(stroke.plan)
+  }
+}
+
+pub fn lift(event: PointerEvent) {
+  if @pressed_by != event.id { return }
+  if edit @gesture is some(stroke) {
+    stroke.finish()
+    studio.redraw(stroke.plan)
+  }
+
+  let_go()
+  if event.touch { @at = none }
+}
+
+// Ends the stroke where it has got to.
+pub fn let_go() {
+  @pressed_by = none
+  if @gesture.take() is some(stroke) { studio.finish_stroke(stroke.before) }
+}
+
+pub fn leave() { @at = none }
+
+pub fn cursor_now() -> Cursor? {
+  place = try @at
+  if plate.distance(place) > 0 { return none }
+
+  if @tool == :draw {
+    peg = place_of(@gesture?.anchor else tools.nearest_peg(place))
+    return Cursor {
+      from: peg,
+      to: if @gesture is none { peg } else { place },
+      radius: 0.24,
+      color: cursor.gold,
+    }
+  }
+
+  color = if @tool == :erase { cursor.red } else { cursor.gold }
+  link = tools.channel_near(place, studio.experiment.plan)
+    else return Cursor { from: place, to: place, radius: 0.12, color }
+  (first, second) = (place_of(link.first), place_of(link.second))
+  Cursor { from: first.mix(second, 0.2), to: first.mix(second, 0.8), radius: 0.34, color }
+}
