@@ -5,7 +5,7 @@ import graphics
 import widgets/tooltips
 import ./controls
 import ./hand
-import ./picture/scene
+import ./picture/scene { Scene }
 import ./studio
 
 var screen: HTMLCanvasElement? = none
@@ -27,13 +27,16 @@ task find_gpu {
 task play {
   run while @has_gpu == true and @screen is some(canvas)
 
+  var scene = Scene()
   var last_frame = await Window.next_frame()
   loop {
     now = await Window.next_frame()
 
     // A hidden tab gets no frames, so the gap is limited.
-    studio.advance(min(now - last_frame, 50.0) / 1000.0)
+    seconds = min(now - last_frame, 50.0) / 1000.0
     last_frame = now
+    ticks = studio.advance(seconds)
+    scene.advance(studio.experiment.chip.channels, F32(seconds), ticks)
     graphics.resize_to_display(canvas)
     scene.draw(canvas, studio.experiment, studio.row_beats, hand.cursor_now())
   }

@@ -5,6 +5,7 @@ import ./looking {
 }
 import ./picture/course
 import ./picture/fittings
+import ./picture/motes { Motes }
 import ./picture/sheet { Sheet }
 import ./rules/channel { Drop, length }
 import ./rules/tile { Mark }
@@ -19,6 +20,22 @@ test "channels are cut in the glass, and are brighter where more oil runs" {
   expect brightness(stem) > 210
   expect 100 < brightness(rung) < brightness(stem) - 30
   expect is_glass(color_at(tab, grid(3, 10)))
+}
+
+test "motes speckle the oil" {
+  set_time_limit(2m)
+  tab = open_page()
+  channels = opening().chip.channels
+  var specks = Motes()
+  specks.drift(channels, 0)
+
+  // No drops are in the last stretch of the middle channel, where the oil alone is pale.
+  streaks = specks.streaks(channels, course.courses(channels)).filter(
+    streak => streak.opacity == 1
+      and 11.3 < streak.head.x < 12.5
+      and (streak.head.y - 5.2).abs() < 0.12
+  )
+  expect streaks.size > 0 and streaks.all(streak => color_at(tab, streak.head).r < 235)
 }
 
 test "the inlet and the outlets have brass rings" {

@@ -36,8 +36,9 @@ pub fn opening() -> Experiment {
   first
 }
 
-pub fn advance(seconds: F64) {
-  if @is_paused { return }
+// Returns how many ticks were run.
+pub fn advance(seconds: F64) -> Int {
+  if @is_paused { return 0 }
 
   @unspent += seconds * F64(ticks_per_second * @speed.times)
   ticks = @unspent.to_int_clamped()
@@ -46,6 +47,7 @@ pub fn advance(seconds: F64) {
   printed = @experiment.chip.tile.marks.size
   @experiment.run(ticks)
   if @experiment.chip.tile.marks.size != printed { read_rhythm() }
+  ticks
 }
 
 fn read_rhythm() {

@@ -5,7 +5,6 @@ import math { tau }
 import shading {
   Quad, Rgb, Rgba, Vec2, direction, exp, mix, noise, rgba, saturate, smoothstep, srgb, vec2,
 }
-import ../rules/channel { Channel, pump_flow }
 import ../rules/lattice
 import ./course { Course, Spot }
 import ./shapes { Rect, coverage, nearest_along, toward_lamp }
@@ -29,8 +28,8 @@ const margin: F32 = 0.4
 
 // Draws a map of the channels. Its red is how far inside one a pixel is, plus `margin`, and its
 // green is how strongly the oil runs there. Keeping the greatest of each joins the pieces smoothly.
-pub fn map_oil(edit frame: Frame, stage: Stage, channels: [Channel], courses: [Course]) -> Texture {
-  pieces = gpu.Buffer.of(pieces_of(channels, courses))
+pub fn map_oil(edit frame: Frame, stage: Stage, courses: [Course], strengths: [F32]) -> Texture {
+  pieces = gpu.Buffer.of(pieces_of(courses, strengths))
   frame.render_to_texture(frame.width, frame.height, shading.transparent, (edit pass) => {
     pass.camera = stage.camera
     pass.draw_quads(
@@ -42,14 +41,13 @@ pub fn map_oil(edit frame: Frame, stage: Stage, channels: [Channel], courses: [C
   })
 }
 
-fn pieces_of(channels: [Channel], courses: [Course]) -> List<Piece> {
+fn pieces_of(courses: [Course], strengths: [F32]) -> List<Piece> {
   var pieces = List<Piece>()
   for index, course in courses {
-    strength = F32(channels[index].flow) / pump_flow
     var from = course.spot(0)
     for k in 1..=pieces_per_link {
       to = course.spot(F32(k) / pieces_per_link)
-      pieces.push(Piece { from, to, strength })
+      pieces.push(Piece { from, to, strength: strengths[index] })
       from = to
     }
   }
@@ -65,6 +63,11 @@ fn Piece.map_at(self, at: Vec2) -> Rgba {
   along = nearest_along(at, @from.at, @to.at)
   depth = mix(@from.radius, @to.radius, along) - (at - @from.at.mix(@to.at, along)).length()
   rgba(max(depth + margin, 0), @strength * smoothstep(-margin, 0, depth), 0, 1)
+}
+
+// How far inside a channel a place is, by the map.
+pub fn depth_at(map: Texture, at: Vec2, stage: Stage) -> F32 {
+  map.sample((at - stage.camera.top_left) / stage.camera.size).r - margin
 }
 
 pub fn draw(edit pass: RenderPass, stage: Stage, oil: Texture) {
