@@ -4,8 +4,8 @@ import ./layouts { Layout }
 const stem = Link { first: 81, second: 82 }
 
 fn steady_ladder() -> Experiment {
-  var experiment = Experiment(Layout.ladder.plan(), Feed { spacing: 26, glazes: 3 })
-  experiment.run(26 * 140)
+  var experiment = Experiment(Layout.ladder.plan(), Feed { spacing: 34, glazes: 3 })
+  experiment.run(34 * 200)
   experiment
 }
 
@@ -41,10 +41,10 @@ test "a new spacing or a pinch has the rhythm read afresh, but new glazes don't"
   var recolored = steady_ladder()
   var respaced = copy recolored, pinched = copy recolored
   recolored.set_glazes(5)
-  recolored.set_spacing(26)
-  respaced.set_spacing(27)
+  recolored.set_spacing(34)
+  respaced.set_spacing(35)
   pinched.pinch_stem()
-  expect recolored.rhythm() == :repeats(2)
+  expect recolored.rhythm() == :repeats(5)
   expect respaced.rhythm() == :too_soon and pinched.rhythm() == :too_soon
 }
 

@@ -44,7 +44,7 @@ pub fn stop_line(channels: [Channel], channel: Channel) -> Position {
 }
 
 // A drop that would take longer than this many ticks to cross a junction isn't waited for.
-const patience = 90
+const patience = 200
 
 // Of two drops that are bound for one peg, the nearer goes first, or else the one from higher up.
 fn has_right_of_way(other: Channel, channel: Channel) -> Bool {

@@ -3,9 +3,10 @@ import ./chip { Spacing }
 import ./plan { Plan }
 
 pub table Layout | title: Str  | spacing: Spacing {
-  ring           | "Loop"      | 30
+  line           | "Line"      | 30
+  ring           | "Loop"      | 26
+  ladder         | "Ladder"    | 34
   necklace       | "Necklace"  | 28
-  ladder         | "Ladder"    | 26
   delta          | "Delta"     | 42
   honeycomb      | "Honeycomb" | 26
 }
@@ -19,7 +20,8 @@ pub fn Layout.plan(self) -> Plan {
 // Each route starts at a column and a row, and is written as `Plan.trace` reads it.
 fn routes(layout: Layout) -> List<(Int, Int, Str)> {
   match layout {
-    :ring => [(0, 6, `--/////----\\\\\--`), (4, 6, `\\\\-----////`)]
+    :line => [(0, 6, `-------------`)]
+    :ring => [(0, 6, `--/////----\\\\\--`), (4, 6, `\\\------///`)]
     :necklace => [
       (0, 6, `-//-\\-////\\\\-/-\-`),
       (2, 6, `\\\///`),
@@ -27,11 +29,11 @@ fn routes(layout: Layout) -> List<(Int, Int, Str)> {
       (20, 6, `\\//`),
     ]
     :ladder => [
-      (0, 6, `--////---------`),
-      (4, 6, `\\\\--------<-`),
-      (12, 2, `jjjj\\\\`),
-      (16, 2, `jjjj\\\\`),
-      (20, 2, `jjjj\\\\`),
+      (0, 6, `--//---<<<-<<<---//--`),
+      (4, 6, `\\------<<<-<<<\\--`),
+      (10, 4, `jj\\`),
+      (14, 4, `jj\\`),
+      (20, 4, `jj\\`),
     ]
     :delta => [
       (0, 6, `--///-//--\-----`),

@@ -19,7 +19,8 @@ test "every layout carries oil, and has no loose ends" {
 
 test "the layouts show a steady rhythm, a long repeat and disorder" {
   set_time_limit(2m)
-  expect rhythm_of(:ladder, 26) == :repeats(2)
-  expect rhythm_of(:ring, 30) == :repeats(19)
+  expect rhythm_of(:line, 30) == :repeats(1)
+  expect rhythm_of(:ladder, 34) == :repeats(5)
+  expect rhythm_of(:ring, 26) == :repeats(19)
   expect rhythm_of(:honeycomb, 26) == :disorder
 }
