@@ -16,6 +16,7 @@ pub view Layouts() {
         {layout.title}
       </button>
     }
+    <button on.click={studio.invent()}><Icon name={icons.dices}/>"Surprise"</button>
   </div>
 }
 

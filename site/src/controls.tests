@@ -23,6 +23,16 @@ test "a layout brings its own spacing and rhythm" {
   expect tab.texts(css("header [aria-pressed=true]")) == ["Honeycomb"]
 }
 
+test "Surprise brings a new chip, and Undo brings back the old one" {
+  tab = open_tab("/")
+  tab.click("Surprise")
+  expect tab.count(css("header [aria-pressed=true]")) == 0
+  expect verdict(tab) != ["No way to an outlet"]
+
+  tab.click("Undo")
+  expect tab.texts(css("header [aria-pressed=true]")) == ["Delta"]
+}
+
 test "setting the row by hand stops it fitting, until Fit is pressed" {
   tab = open_tab("/")
   tab.type("Row", "40")

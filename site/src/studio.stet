@@ -5,6 +5,7 @@ import ./rules/experiment { Experiment }
 import ./rules/layouts { Layout }
 import ./rules/plan { Plan }
 import ./rules/rhythm { Rhythm }
+import ./rules/surprise
 
 pub const ticks_per_second = 60
 
@@ -59,6 +60,10 @@ pub fn load(plan: Plan, spacing: Spacing) {
   @experiment.start_over(plan, spacing, head_start)
   if @fits_rows { @row_beats = sheet.usual_row }
   read_rhythm()
+}
+
+pub fn invent() {
+  load(surprise.plan(Random.below(1_000_000_000)), 30 + Random.below(16))
 }
 
 pub fn redraw(plan: Plan) {
