@@ -14,8 +14,9 @@ import ./stage { Stage, place_of }
 
 pub const drop_radius: F32 = 0.185
 
-// An ellipse. `radii` are along and across its heading.
-pub data Blob { at: Vec2, heading: Vec2, radii: Vec2, color: Rgb }
+// An ellipse. `radii` are along and across its heading, and `neighbor` leads to the nearest other
+// drop, which it flattens against.
+pub data Blob { at: Vec2, heading: Vec2, radii: Vec2, color: Rgb, neighbor: Vec2 = vec2(9, 0) }
 
 pub fn Blob.round(at: Vec2, radius: F32, color: Rgb) -> Blob {
   Blob { at, heading: vec2(1, 0), radii: vec2(radius, radius), color }
@@ -30,7 +31,21 @@ pub fn afloat(channels: [Channel], courses: [Course]) -> List<Blob> {
     }
   }
 
+  find_neighbors(edit blobs)
   blobs
+}
+
+// The rules keep drops apart along the channels, but they can still touch across a sharp corner.
+fn find_neighbors(edit blobs: List<Blob>) {
+  blobs.sort_by(blob => (blob.at.x * 1000).to_int_clamped())
+  for i in 0..blobs.size {
+    for j in i + 1..blobs.size {
+      apart = blobs[j].at - blobs[i].at
+      if apart.x > 4 * drop_radius { break }
+      if apart.length() < blobs[i].neighbor.length() { blobs[i].neighbor = apart }
+      if apart.length() < blobs[j].neighbor.length() { blobs[j].neighbor = apart * -1 }
+    }
+  }
 }
 
 // A drop that's too wide for its channel grows longer.
@@ -82,7 +97,8 @@ fn Blob.offset(self, at: Vec2) -> Vec2 {
 
 fn Blob.color_at(self, at: Vec2, stage: Stage) -> Rgba {
   offset = @offset(at)
-  covered = coverage((offset.length() - 1) * @radii.y, stage.pixel_size)
+  past_halfway = (at - @at).dot(@neighbor.normalize_or_zero()) - @neighbor.length() / 2
+  covered = coverage(max((offset.length() - 1) * @radii.y, past_halfway + 0.006), stage.pixel_size)
   shade = smoothstep(1.35, 0.7, @offset(at + toward_lamp * 0.04).length()) * 0.5
   shadow = (@color * 0.2).opaque() * shade
   shadow.mix(glaze.dome(@color, offset).opaque(), covered)
