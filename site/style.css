@@ -36,6 +36,8 @@ hgroup p, .captions p { margin: 0; color: var(--muted-foreground); }
 .bench { position: relative; display: grid; place-items: center; }
 canvas { position: absolute; inset: 0; width: 100%; height: 100%; touch-action: none; }
 
+.latest { position: absolute; right: 1.5rem; bottom: 0; }
+
 .reading { display: flex; align-items: baseline; gap: 0 1rem; font-variant-numeric: tabular-nums; }
 .reading strong { font: 500 1.15rem var(--font-heading); color: #f0c36d; white-space: nowrap; }
 

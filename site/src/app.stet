@@ -38,7 +38,7 @@ task play {
     ticks = studio.advance(seconds)
     scene.advance(studio.experiment.chip.channels, F32(seconds), ticks)
     graphics.resize_to_display(canvas)
-    scene.draw(canvas, studio.experiment, studio.row_beats, hand.cursor_now())
+    scene.draw(canvas, studio.experiment, studio.row_beats, studio.rows_back, hand.cursor_now())
   }
 }
 
@@ -60,8 +60,14 @@ view Page() {
         on.pointermove={hand.move(event)}
         on.pointerup={hand.lift(event)}
         on.pointercancel={hand.let_go()}
+        on.wheel={hand.turn_wheel(event)}
         on.pointerleave={hand.leave()}
       ></canvas>
+      if studio.rows_back > 0.0 {
+        <button class="primary latest" on.click={studio.show_latest()}>
+          "Back to the latest rows"
+        </button>
+      }
       if @has_gpu == false {
         <p role="alert">"This page needs a browser that has WebGPU."</p>
       }

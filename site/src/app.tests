@@ -6,7 +6,7 @@ import ./looking {
 import ./picture/course
 import ./picture/fittings
 import ./picture/motes { Motes }
-import ./picture/sheet { Sheet }
+import ./picture/sheet { Sheet, row_height }
 import ./rules/channel { Drop, length }
 import ./rules/tile { Mark }
 import ./studio { opening }
@@ -89,6 +89,22 @@ test "each outlet's latest arrivals are printed in its own band of the tile" {
   // The end of the latest row is still bare.
   expect sheet.bands.size == 3
   expect brightness(color_at(tab, sheet.bands[0].area.bottom_right() - vec2(0.5, 0.16))) > 220
+}
+
+test "dragging the tile down brings back earlier rows" {
+  set_time_limit(2m)
+  (tab, chip) = (open_page(), opening().chip)
+  tile = stage_of(tab).tile
+  stroke(tab, [tile.center(), tile.center() + vec2(0, 5 * row_height)])
+  wait(20ms)
+  sheet = Sheet(tile, chip, 26, 5)
+  for mark in chip.tile.marks[..4] {
+    expect glaze_of(color_at(tab, sheet.place_of(mark) else panic("it has a band")))
+      == mark.drop.glaze
+  }
+
+  tab.click("Back to the latest rows")
+  expect not tab.is_visible("Back to the latest rows")
 }
 
 test "a browser without WebGPU is told so" {

@@ -1,6 +1,7 @@
 // The person's hand: the tool that it holds, where it is, and the stroke that it's making.
 import shading { Vec2, vec2 }
 import ./picture/cursor { Cursor }
+import ./picture/sheet { row_height }
 import ./picture/stage { Stage, place_of, plate }
 import ./studio
 import ./tools { Gesture, Tool }
@@ -8,20 +9,25 @@ import ./tools { Gesture, Tool }
 pub var tool = Tool.draw
 var at: Vec2? = none
 var gesture: Gesture? = none
+var holds_tile = false
 
 // Only the pointer that pressed first is heard, so that a second finger can't scribble.
 var pressed_by: Int? = none
 
 pub fn pick_up(chosen: Tool) { @tool = chosen }
 
+fn stage_of(event: PointerEvent) -> Stage { Stage(F32(event.width), F32(event.height)) }
+
 fn place_under(event: PointerEvent) -> Vec2 {
-  Stage(F32(event.width), F32(event.height)).place_at(vec2(F32(event.x), F32(event.y)))
+  stage_of(event).place_at(vec2(F32(event.x), F32(event.y)))
 }
+
+fn is_over_tile(event: PointerEvent) -> Bool { stage_of(event).tile.distance(place_under(event)) < 0 }
 
 pub fn press(event: PointerEvent) {
   if @pressed_by is not none or event.button != 0 { return }
   place = place_under(event)
-  (@pressed_by, @at) = (event.id, place)
+  (@pressed_by, @at, @holds_tile) = (event.id, place, is_over_tile(event))
   if plate.distance(place) > 0 { return }
 
   stroke = Gesture.begin(@tool, place, studio.experiment.plan)
@@ -32,6 +38,7 @@ pub fn press(event: PointerEvent) {
 pub fn move(event: PointerEvent) {
   if @pressed_by is some(id) and id != event.id { return }
   place = place_under(event)
+  if @holds_tile and @at is some(last) { studio.scroll_back(F64((place.y - last.y) / row_height)) }
   @at = place
   if edit @gesture is some(stroke) {
     stroke.move_to(place)
@@ -52,8 +59,14 @@ pub fn lift(event: PointerEvent) {
 
 // Ends the stroke where it has got to.
 pub fn let_go() {
-  @pressed_by = none
+  (@pressed_by, @holds_tile) = (none, false)
   if @gesture.take() is some(stroke) { studio.finish_stroke(stroke.before) }
+}
+
+pub fn turn_wheel(event: PointerEvent) {
+  if event.ctrl or not is_over_tile(event) { return }
+  event.prevent_default()
+  studio.scroll_back(-event.dy * F64(stage_of(event).pixel_size / row_height))
 }
 
 pub fn leave() { @at = none }

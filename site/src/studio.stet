@@ -6,6 +6,7 @@ import ./rules/layouts { Layout }
 import ./rules/plan { Plan }
 import ./rules/rhythm { Rhythm }
 import ./rules/surprise
+import ./rules/tile { beat }
 
 pub const ticks_per_second = 60
 
@@ -26,6 +27,9 @@ pub var is_paused = Window.matches_media("(prefers-reduced-motion: reduce)")
 // While `fits_rows` is on, the rows follow the length of the repeat.
 pub var row_beats: RowBeats = sheet.fitting(@rhythm) else sheet.usual_row
 pub var fits_rows = true
+
+// How far the tile has been scrolled into the past.
+pub var rows_back = 0.0
 
 // The part of a tick that's left over from the last frame. It starts between two whole ticks, so
 // that jitter in the frames' times doesn't make them run none and two by turns.
@@ -58,6 +62,7 @@ fn read_rhythm() {
 
 pub fn load(plan: Plan, spacing: Spacing) {
   @experiment.start_over(plan, spacing, head_start)
+  @rows_back = 0.0
   if @fits_rows { @row_beats = sheet.usual_row }
   read_rhythm()
 }
@@ -94,6 +99,13 @@ pub fn set_spacing(spacing: Spacing) {
 pub fn set_glazes(glazes: GlazeCount) { @experiment.set_glazes(glazes) }
 
 pub fn set_row_beats(beats: RowBeats) { (@row_beats, @fits_rows) = (beats, false) }
+
+pub fn scroll_back(rows: F64) {
+  rows_printed = @experiment.chip.now / (@row_beats * beat)
+  @rows_back = (@rows_back + rows).clamp(0.0, F64(rows_printed))
+}
+
+pub fn show_latest() { @rows_back = 0.0 }
 
 pub fn toggle_fit() {
   @fits_rows = not @fits_rows

@@ -71,6 +71,8 @@ pub fn in_flight(chip: Chip, sheet: Sheet) -> List<Blob> {
 
     outlet = mark.outlet else continue
     landing = sheet.place_of(mark) else continue
+    if not sheet.shows(mark) { continue }
+
     height = 4 * progress * (1 - progress)
     at = place_of(outlet.peg).mix(landing, smoothstep(0, 1, progress)) - vec2(0, height * 0.45)
     radius = mix(drop_radius, sheet.bead_radii().x, progress) + height * 0.06

@@ -37,12 +37,13 @@ pub fn Scene.draw(
   canvas: HTMLCanvasElement,
   experiment: Experiment,
   row_beats: RowBeats,
+  rows_back: F64,
   pointing: Cursor?,
 ) {
   (chip, channels) = (experiment.chip, experiment.chip.channels)
   var frame = Frame(canvas)
   stage = Stage(F32(frame.width), F32(frame.height))
-  sheet = Sheet(stage.tile, chip, row_beats, 0)
+  sheet = Sheet(stage.tile, chip, row_beats, rows_back)
   courses = course.courses(channels)
   glows = channels.map(channel => @glows.get(channel.link()) else 0)
   oil = glass.map_oil(edit frame, stage, courses, glows)

@@ -19,7 +19,7 @@ pub fn fitting(found: Rhythm) -> RowBeats? {
   RowBeats.of(period * max((usual_row + period / 2) / period, 1))
 }
 
-const row_height: F32 = 0.33
+pub const row_height: F32 = 0.33
 const border: F32 = 0.6
 const band_gap: F32 = 0.3
 const flight_ticks = 45
@@ -80,6 +80,9 @@ fn Sheet.within(self, marks: [Mark], height: F32) -> [Mark] {
 pub fn Sheet.visible(self, marks: [Mark]) -> [Mark] {
   @within(marks, @bands.first()?.area.size.y else 0)
 }
+
+// Whether the mark's row has come into view, which it hasn't while the viewer is looking back.
+pub fn Sheet.shows(self, mark: Mark) -> Bool { F64(@row_of(mark.time)) <= @bottom_row + 1.0 }
 
 pub fn Sheet.row_time(self) -> Int { @row_beats * beat }
 pub fn Sheet.row_of(self, time: Int) -> Int { time / @row_time() }
