@@ -79,7 +79,10 @@ view Page() {
     <footer>
       <controls.Tools/>
       <controls.Dials/>
-      <controls.Playback/>
+      <div class="tools">
+        <controls.Playback/>
+        <controls.Sound/>
+      </div>
     </footer>
     <tooltips.Tooltips/>
   </main>

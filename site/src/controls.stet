@@ -1,5 +1,6 @@
 // The buttons, sliders and readings round the picture.
 import icons { Icon }
+import ./chimes
 import ./hand
 import ./rules/layouts { Layout }
 import ./rules/rhythm { Rhythm }
@@ -119,6 +120,18 @@ pub view Playback() {
       </button>
     }
   </div>
+}
+
+pub view Sound() {
+  <button
+    class="ghost icon"
+    aria-label="Sound"
+    aria-pressed={chimes.is_on}
+    data-tip="Hear the arrivals"
+    on.click={chimes.toggle()}
+  >
+    <Icon name={if chimes.is_on { icons.volume_2 } else { icons.volume_x }}/>
+  </button>
 }
 
 pub view Reading() {

@@ -68,3 +68,20 @@ test "drops are released at the chosen speed, and none while it's paused" {
   wait_unseen(tab, 500ms)
   expect tally(tab).starts_with("322 released")
 }
+
+test "the sound is off at first, and drops go on arriving once it's on" {
+  set_time_limit(2m)
+  tab = open_page(width: 640, height: 480)
+  expect tab.attribute("Sound", "aria-pressed") == "false"
+
+  tab.click("Sound")
+  tab.click("4×")
+  wait_unseen(tab, 500ms)
+  expect tab.attribute("Sound", "aria-pressed") == "true"
+
+  // That was 32 frames, of four ticks each.
+  var model = studio.opening()
+  model.run(128)
+  expect model.chip.tile.marks.size > 274
+  expect tally(tab).ends_with("+ {model.chip.tile.marks.size} printed")
+}

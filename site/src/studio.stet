@@ -1,4 +1,5 @@
 // The page's state: the experiment, how fast it runs, and how its tile is shown.
+import ./chimes
 import ./picture/sheet { RowBeats }
 import ./rules/chip { Feed, GlazeCount, Spacing }
 import ./rules/experiment { Experiment }
@@ -51,7 +52,9 @@ pub fn advance(seconds: F64) -> Int {
 
   printed = @experiment.chip.tile.marks.size
   @experiment.run(ticks)
-  if @experiment.chip.tile.marks.size != printed { read_rhythm() }
+  arrivals = @experiment.chip.tile.marks[printed..]
+  if @speed != :rush { for mark in arrivals { chimes.ring(mark) } }
+  if not arrivals.is_empty() { read_rhythm() }
   ticks
 }
 
