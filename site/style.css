@@ -18,7 +18,7 @@ main {
   background: #14171c;
 }
 
-header, footer, .captions {
+header, main > footer, .captions {
   display: flex;
   flex-wrap: wrap;
   align-items: center;
@@ -28,7 +28,7 @@ header, footer, .captions {
 }
 
 header { padding-top: 0.8rem; }
-footer { padding-block: 0.5rem 0.9rem; }
+main > footer { padding-block: 0.5rem 0.9rem; }
 
 h1 { margin: 0; font-size: 1.55rem; font-weight: 500; line-height: 1.2; color: #f8f2e3; }
 hgroup p, .captions p { margin: 0; color: var(--muted-foreground); }
@@ -51,3 +51,19 @@ canvas { position: absolute; inset: 0; width: 100%; height: 100%; touch-action: 
 .dials input { width: 100%; min-width: 0; margin: 0; }
 
 button[aria-pressed="true"] { color: #f0c36d; }
+
+dialog p { color: var(--foreground); }
+dl.shortcuts { display: block; columns: 2; column-gap: 2rem; }
+
+@media (max-width: 700px) {
+  header, main > footer, .captions { justify-content: center; gap: 0.4rem 0.75rem; padding-inline: 0.6rem; }
+  header .segmented { max-width: 100%; overflow-x: auto; justify-content: flex-start; }
+  .segmented button { flex: none; padding-inline: 0.4rem; font-size: 0.85rem; }
+  h1 { font-size: 1.25rem; }
+  hgroup p { display: none; }
+  .captions { flex-direction: column-reverse; gap: 0; font-size: 0.85rem; text-align: center; }
+  .reading { flex-direction: column; align-items: center; }
+  .dials { width: 100%; gap: 0.7rem; }
+  .dials label { flex: 3; width: auto; min-width: 0; }
+  .dials label.short { flex: 2; width: auto; }
+}

@@ -2,9 +2,11 @@
 import browser
 import gpu
 import graphics
+import icons { Icon }
 import widgets/tooltips
 import ./controls
 import ./hand
+import ./help
 import ./picture/scene { Scene }
 import ./studio
 
@@ -43,7 +45,7 @@ task play {
 }
 
 view Page() {
-  <main class="dark">
+  <main class="dark" on.keydown={help.hear(event)}>
     <header>
       <hgroup>
         <h1>"Drops That Block the Way"</h1>
@@ -82,8 +84,12 @@ view Page() {
       <div class="tools">
         <controls.Playback/>
         <controls.Sound/>
+        <button class="ghost icon" aria-label="Help" data-tip="How it works" on.click={help.open()}>
+          <Icon name={icons.circle_help}/>
+        </button>
       </div>
     </footer>
+    <help.Explanation/>
     <tooltips.Tooltips/>
   </main>
 }

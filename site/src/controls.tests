@@ -85,3 +85,12 @@ test "the sound is off at first, and drops go on arriving once it's on" {
   expect model.chip.tile.marks.size > 274
   expect tally(tab).ends_with("+ {model.chip.tile.marks.size} printed")
 }
+
+test "the page fits a phone, and leaves most of it to the picture" {
+  tab = open_tab("/")
+  tab.resize(390, 800)
+  expect not tab.overflows_horizontally(css("html"))
+  expect tab.bounding_boxes(css("footer button"))
+    .all(box => box.x >= 0.0 and box.x + box.width <= 390.0)
+  expect tab.bounding_box(css("canvas")).height > 450.0
+}

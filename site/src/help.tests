@@ -1,0 +1,37 @@
+import test_tabs { css, open_tab }
+import ./looking { grid, point_at }
+
+with test_tabs
+
+test "keys pick the tool and the speed" {
+  tab = open_tab("/")
+  tab.press("e")
+  tab.press("3")
+  expect tab.texts(css(".segmented [aria-pressed=true]")) == ["Delta", "Erase", "20×"]
+  expect tab.is_visible("Rub a channel out. Its drops are blotted on the tile.")
+
+  tab.press("0")
+  expect tab.attribute("Pause", "aria-pressed") == "true"
+}
+
+test "Undo in the middle of a stroke ends the stroke, and takes it back" {
+  tab = open_tab("/")
+  point_at(tab, grid(0, 0))
+  tab.pointer_down()
+  point_at(tab, grid(4, 0))
+  expect tab.attribute("Delta", "aria-pressed") == "false"
+
+  tab.press("ctrl+z")
+  point_at(tab, grid(8, 0))
+  tab.pointer_up()
+  expect tab.attribute("Delta", "aria-pressed") == "true"
+}
+
+test "the help explains the world, and closes again" {
+  tab = open_tab("/")
+  tab.click("Help")
+  expect tab.has_text(css("dialog"), "a drop takes the branch with the strongest flow")
+
+  tab.click("Close")
+  expect tab.count(css("dialog")) == 0
+}
