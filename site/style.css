@@ -43,9 +43,9 @@ canvas { position: absolute; inset: 0; width: 100%; height: 100%; touch-action: 
 
 .tools { display: flex; align-items: center; gap: 0.25rem; }
 
-.dials { display: flex; align-items: center; gap: 1.1rem; }
-.dials label { width: 9.5rem; gap: 0; }
-.dials label.short { width: 5.5rem; }
+.dials { display: flex; align-items: center; gap: 0.6rem; }
+.dials label { width: 8rem; gap: 0; }
+.dials label.short { width: 5rem; margin-inline: 0.9rem; }
 .dials span { display: flex; justify-content: space-between; white-space: nowrap; }
 .dials output { color: var(--muted-foreground); font-variant-numeric: tabular-nums; }
 .dials input { width: 100%; min-width: 0; margin: 0; }
@@ -63,7 +63,9 @@ dl.shortcuts { display: block; columns: 2; column-gap: 2rem; }
   hgroup p { display: none; }
   .captions { flex-direction: column-reverse; gap: 0; font-size: 0.85rem; text-align: center; }
   .reading { flex-direction: column; align-items: center; }
-  .dials { width: 100%; gap: 0.7rem; }
+  .dials { width: 100%; gap: 0.4rem; font-size: 0.75rem; }
+  .dials button { padding-inline: 0.4rem; font-size: inherit; }
+  .dials span { font-size: 0.75rem; }
   .dials label { flex: 3; width: auto; min-width: 0; }
-  .dials label.short { flex: 2; width: auto; }
+  .dials label.short { flex: 2; width: auto; margin-inline: 0.2rem; }
 }

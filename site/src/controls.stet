@@ -73,6 +73,14 @@ pub view Dials() {
         on.input={studio.set_spacing(value)}
       />
     </label>
+    <button
+      class="ghost"
+      aria-pressed={studio.wanders}
+      data-tip="Nudge the spacing now and then"
+      on.click={studio.toggle_wander()}
+    >
+      "Wander"
+    </button>
     <label class="short">
       <span>"Glazes" <output id="glazes">"{@feed.glazes}"</output></span>
       <input

@@ -49,6 +49,21 @@ test "a new spacing has the page watch for a new repeat" {
   tab.type("Spacing", "30")
   expect dials(tab)[0] == "0.50 s"
   expect verdict(tab) == ["Watching for a repeat…"]
+  expect tab.attribute("Wander", "aria-pressed") == "false"
+}
+
+test "left alone, the spacing wanders after 80 drops, unless that's turned off" {
+  set_time_limit(2m)
+  wanders = each(true, false)
+  tab = open_page(width: 640, height: 480)
+  tab.set_frame_rate(20)
+  if not wanders { tab.click("Wander") }
+  tab.click("20×")
+  wait_unseen(tab, 2500ms)
+  expect dials(tab)[0] == "0.70 s"
+
+  wait_unseen(tab, 500ms)
+  expect (dials(tab)[0] != "0.70 s") == wanders
 }
 
 test "drops are released at the chosen speed, and none while it's paused" {

@@ -14,6 +14,9 @@ pub const ticks_per_second = 60
 // A layout has already run for this many beats when it appears.
 const head_start = 300
 
+// While the spacing wanders, each rhythm is left on show for this many drops.
+const drops_on_show = 80
+
 pub table Speed | times: Int {
   normal        | 1
   fast          | 4
@@ -28,6 +31,10 @@ pub var is_paused = Window.matches_media("(prefers-reduced-motion: reduce)")
 // While `fits_rows` is on, the rows follow the length of the repeat.
 pub var row_beats: RowBeats = sheet.fitting(@rhythm) else sheet.usual_row
 pub var fits_rows = true
+
+// While `wanders` is on, the spacing is nudged now and then, so that there's something new to see.
+pub var wanders = true
+var on_show_since: Int = head_start
 
 // How far the tile has been scrolled into the past.
 pub var rows_back = 0.0
@@ -55,6 +62,7 @@ pub fn advance(seconds: F64) -> Int {
   arrivals = @experiment.chip.tile.marks[printed..]
   if @speed != :rush { for mark in arrivals { chimes.ring(mark) } }
   if not arrivals.is_empty() { read_rhythm() }
+  wander()
   ticks
 }
 
@@ -63,9 +71,18 @@ fn read_rhythm() {
   if @fits_rows and sheet.fitting(@rhythm) is some(beats) { @row_beats = beats }
 }
 
+fn wander() {
+  released = @experiment.chip.released
+  if not @wanders or @rhythm == :too_soon { @on_show_since = released }
+  if released - @on_show_since < drops_on_show { return }
+
+  @experiment.nudge_spacing(Random.below(6))
+  read_rhythm()
+}
+
 pub fn load(plan: Plan, spacing: Spacing) {
   @experiment.start_over(plan, spacing, head_start)
-  @rows_back = 0.0
+  (@rows_back, @on_show_since) = (0.0, head_start)
   if @fits_rows { @row_beats = sheet.usual_row }
   read_rhythm()
 }
@@ -96,8 +113,11 @@ pub fn set_speed(chosen: Speed) { (@speed, @is_paused) = (chosen, false) }
 
 pub fn set_spacing(spacing: Spacing) {
   @experiment.set_spacing(spacing)
+  @wanders = false
   read_rhythm()
 }
+
+pub fn toggle_wander() { @wanders = not @wanders }
 
 pub fn set_glazes(glazes: GlazeCount) { @experiment.set_glazes(glazes) }
 

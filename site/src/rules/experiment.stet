@@ -28,6 +28,16 @@ pub fn Experiment.set_spacing(edit self, spacing: Spacing) {
   @feed.spacing = spacing
 }
 
+// Moves the spacing by a few notches, as a `roll` of a die from 0 to 5 says. It heads back toward
+// the middle from either end, where chips tend to jam or to run empty.
+pub fn Experiment.nudge_spacing(edit self, roll: Int) {
+  require 0 <= roll < 6
+
+  goes_up = @feed.spacing < 28 or (@feed.spacing < 48 and roll % 2 == 0)
+  notches = 2 + roll / 2 * 2
+  @set_spacing(if goes_up { @feed.spacing + notches } else { @feed.spacing - notches })
+}
+
 // The glazes all flow alike, so this doesn't disturb the rhythm.
 pub fn Experiment.set_glazes(edit self, glazes: GlazeCount) { @feed.glazes = glazes }
 

@@ -56,3 +56,10 @@ test "starting over cleans the tile, and Undo brings back the old channels" {
   experiment.undo()
   expect experiment.plan == Layout.ladder.plan()
 }
+
+test "a nudge always moves the spacing a little, and never further out" (spacing: Spacing) {
+  var experiment = Experiment(Plan {}, Feed { spacing, glazes: 3 })
+  experiment.nudge_spacing(each(0..6))
+  expect 2 <= (experiment.feed.spacing - spacing).abs() <= 6
+  expect min(spacing, 22) <= experiment.feed.spacing <= max(spacing, 53)
+}
