@@ -46,16 +46,21 @@ pub fn Chip.is_flowing(self) -> Bool { fork.way_out(@channels, lattice.inlet) is
 
 pub fn Chip.drops_afloat(self) -> Int { @channels.sum(channel => channel.riders.size) }
 
-// Moves everything on by one tick, and then works out the flow again for where the drops now are.
+// Moves everything on by one tick. If a drop has entered or left a channel, the flow is then worked
+// out again.
 pub fn Chip.tick(edit self, feed: Feed) {
   claim @tile.marks.starts_with(old @tile.marks)
 
   @ticks += 1
+  loads = @loads()
   overshoots = @carry_drops()
   for index, overshoot in overshoots { @pass_on(index, overshoot) }
   @pump(feed)
-  @settle_flows()
+  if @loads() != loads { @settle_flows() }
 }
+
+// How many drops each channel holds.
+fn Chip.loads(self) -> List<Size> { @channels.map(channel => channel.riders.size) }
 
 // Returns how far past its channel's end each first drop would have gone.
 fn Chip.carry_drops(edit self) -> List<Size> {

@@ -123,6 +123,15 @@ test "while a tangle is meddled with, no drop jumps, and each turn is down the s
   }
 }
 
+test "after every tick, the flows are those for where the drops now are" {
+  var rng = random.new(each(1..=3))
+  var chip = Chip(tangle(edit rng))
+  for _ in 0..600 {
+    chip.run(1, spacing: 20)
+    expect oil.flows(chip.channels) == chip.channels.map(channel => Int(channel.flow))
+  }
+}
+
 // Where the oil spreads out, even the strongest branch is slow, so drops may queue as far back as
 // the pump. The queue has to keep moving.
 test "a tangle never locks up, however close the drops are" {

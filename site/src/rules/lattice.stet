@@ -47,4 +47,7 @@ pub table Outlet | peg: Peg {
   lower          | 148
 }
 
-pub fn outlet_at(peg: Peg) -> Outlet? { Outlet.all.first_where(outlet => outlet.peg == peg) }
+pub fn outlet_at(peg: Peg) -> Outlet? {
+  if column_of(peg) != columns - 1 { return none }
+  Outlet.all.first_where(outlet => outlet.peg == peg)
+}
