@@ -22,7 +22,9 @@ fn place_under(event: PointerEvent) -> Vec2 {
   stage_of(event).place_at(vec2(F32(event.x), F32(event.y)))
 }
 
-fn is_over_tile(event: PointerEvent) -> Bool { stage_of(event).tile.distance(place_under(event)) < 0 }
+fn is_over_tile(event: PointerEvent) -> Bool {
+  stage_of(event).tile.distance(place_under(event)) < 0
+}
 
 pub fn press(event: PointerEvent) {
   if @pressed_by is not none or event.button != 0 { return }

@@ -60,7 +60,10 @@ pub fn advance(seconds: F64) -> Int {
   printed = @experiment.chip.tile.marks.size
   @experiment.run(ticks)
   arrivals = @experiment.chip.tile.marks[printed..]
-  if @speed != :rush { for mark in arrivals { chimes.ring(mark) } }
+  if @speed != :rush {
+    for mark in arrivals { chimes.ring(mark) }
+  }
+
   if not arrivals.is_empty() { read_rhythm() }
   wander()
   ticks

@@ -70,8 +70,12 @@ pub fn Channel.set_flow(edit self, flow: Int) {
   claim if flow >= 0 { identical(self, Channel { ..old self, flow: @flow }) }
 
   // Turning round moves no drop. Each is only measured from the other end.
+  claim @riders.size == old @riders.size
   claim if flow < 0 {
-    @from == old @to and @to == old @from and @riders == (old @riders).reversed().map(mirrored)
+    @from == old @to and @to == old @from and every i, rider in @riders {
+      rider.drop == (old @riders)[@riders.size - 1 - i].drop
+        and rider.at + (old @riders)[@riders.size - 1 - i].at == length
+    }
   }
 
   if flow < 0 {

@@ -78,6 +78,19 @@ fn Chip.pass_on(edit self, index: Size, overshoot: Size) {
   claim @tile.marks.starts_with(old @tile.marks)
   claim only_the_strongest_gained(old @channels, @channels, (old @channels)[index].to)
 
+  // A drop that can go on does so.
+  spec arriving = (old @channels)[index]
+  spec exit = lattice.outlet_at(arriving.to)
+  claim if arriving.has_arrival() and exit is not none {
+    @tile.marks.last()?.drop == arriving.riders[0].drop and @tile.marks.last()?.outlet == exit
+  }
+
+  claim if arriving.has_arrival()
+      and exit is none
+      and fork.way_out(old @channels, arriving.to) is some(way) {
+    (old @channels)[way].room() < 0 or @channels[way].riders.last()?.drop == arriving.riders[0].drop
+  }
+
   if not @channels[index].has_arrival() { return }
   peg = @channels[index].to
   if lattice.outlet_at(peg) is some(outlet) {
