@@ -1,14 +1,16 @@
 import shading { vec2 }
 import test_tabs { open_tab, wait }
 import ./looking {
-  brightness, color_at, glaze_of, grid, is_brass, is_glass, open_page, point_at, stage_of, stroke,
+  wait_unseen, brightness, color_at, glaze_of, grid, is_brass, is_glass, open_page, point_at,
+  stage_of, stroke,
 }
 import ./picture/course
+import ./picture/drops
 import ./picture/fittings
 import ./picture/motes { Motes }
 import ./picture/sheet { Sheet, row_height }
 import ./rules/channel { Drop, length }
-import ./rules/tile { Mark }
+import ./rules/tile { Mark, beat }
 import ./studio { opening }
 
 with test_tabs
@@ -89,6 +91,54 @@ test "each outlet's latest arrivals are printed in its own band of the tile" {
   // The end of the latest row is still bare.
   expect sheet.bands.size == 3
   expect brightness(color_at(tab, sheet.bands[0].area.bottom_right() - vec2(0.5, 0.16))) > 220
+}
+
+test "the tile has a painted border, and a long wait leaves a long tail on it" {
+  set_time_limit(2m)
+  (tab, chip) = (open_page(), opening().chip)
+  sheet = Sheet(stage_of(tab).tile, chip, 26, 0)
+  scallop = color_at(tab, sheet.tile.top_left + vec2(0.21, 0.21))
+  expect scallop.b > scallop.r + 40
+
+  // The middle outlet's drops come in pairs, with about twelve beats between the pairs.
+  middle = chip.tile.marks.filter(mark => mark.outlet == :middle).reversed()
+  waiting = middle[2..].first_where(
+    mark => 5 < mark.time / beat % 26 < 12
+      and mark.drop.glaze == :cobalt
+      and not middle.any(next => 0 < next.time - mark.time < 8 * beat)
+  )
+  head = sheet.place_of(waiting else panic("there's no long wait")) else panic("it has a band")
+  tail = color_at(tab, head + vec2(3 * sheet.beat_width(), 0))
+  expect tail.b > tail.r + 60
+  expect brightness(color_at(tab, head + vec2(7.6 * sheet.beat_width(), 0))) > 220
+}
+
+test "a drop swells at the inlet, and one that has arrived hops across to the tile" {
+  set_time_limit(2m)
+  tab = open_page()
+  tab.click("1×")
+  wait_unseen(tab, 235ms)
+
+  // That was 16 frames.
+  var model = opening()
+  model.run(16)
+  expect glaze_of(color_at(tab, grid(0, 6))) == :cobalt
+
+  sheet = Sheet(stage_of(tab).tile, model.chip, 26, 0)
+  hopping = drops.in_flight(model.chip, sheet).min_by(blob => (blob.at.x * 100).to_int_clamped())
+    else panic("nothing has just arrived")
+  expect 13.2 < hopping.at.x < sheet.bands[0].area.top_left.x
+  expect glaze_of(color_at(tab, hopping.at)) == model.chip.tile.marks.last()?.drop.glaze
+}
+
+test "the chip is still there after the GPU has been lost and found" {
+  set_time_limit(2m)
+  tab = open_page(width: 640, height: 480)
+  tab.click("Line")
+  tab.lose_gpu(missing_for: 1s)
+  tab.set_frame_rate(2)
+  wait(4s)
+  expect is_glass(color_at(tab, grid(20, 2))) and not is_glass(color_at(tab, grid(13, 6)))
 }
 
 test "dragging the tile down brings back earlier rows" {
