@@ -23,6 +23,13 @@ test "a layout brings its own spacing and rhythm" {
   expect tab.texts(css("header [aria-pressed=true]")) == ["Honeycomb"]
 }
 
+test "a layout with one outlet has run for longer, since its band is taller" {
+  tab = open_tab("/")
+  tab.click("Line")
+  expect verdict(tab) == ["A steady beat"]
+  expect tally(tab) == "700 released = 9 in channels + 691 printed"
+}
+
 test "Surprise brings a new chip, and Undo brings back the old one" {
   tab = open_tab("/")
   tab.click("Surprise")

@@ -66,9 +66,15 @@ pub fn let_go() {
 }
 
 pub fn turn_wheel(event: PointerEvent) {
-  if event.ctrl or not is_over_tile(event) { return }
+  rows = rows_turned_back(event) else return
   event.prevent_default()
-  studio.scroll_back(-event.dy * F64(stage_of(event).pixel_size / row_height))
+  studio.scroll_back(rows)
+}
+
+// The wheel is left to the browser away from the tile, and when Ctrl makes it zoom.
+fn rows_turned_back(event: PointerEvent) -> F64? {
+  if event.ctrl or not is_over_tile(event) { return none }
+  -event.dy * F64(stage_of(event).pixel_size / row_height)
 }
 
 pub fn leave() { @at = none }

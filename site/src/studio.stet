@@ -3,6 +3,7 @@ import ./chimes
 import ./picture/sheet { RowBeats }
 import ./rules/chip { Feed, GlazeCount, Spacing }
 import ./rules/experiment { Experiment }
+import ./rules/lattice { Outlet }
 import ./rules/layouts { Layout }
 import ./rules/plan { Plan }
 import ./rules/rhythm { Rhythm }
@@ -10,9 +11,6 @@ import ./rules/surprise
 import ./rules/tile { beat }
 
 pub const ticks_per_second = 60
-
-// A layout has already run for this many beats when it appears.
-const head_start = 300
 
 // While the spacing wanders, each rhythm is left on show for this many drops.
 const drops_on_show = 80
@@ -34,7 +32,7 @@ pub var fits_rows = true
 
 // While `wanders` is on, the spacing is nudged now and then, so that there's something new to see.
 pub var wanders = true
-var on_show_since: Int = head_start
+var on_show_since: Int = @experiment.chip.released
 
 // How far the tile has been scrolled into the past.
 pub var rows_back = 0.0
@@ -45,8 +43,17 @@ var unspent = 0.5
 
 pub fn opening() -> Experiment {
   var first = Experiment(Layout.delta.plan(), Feed { spacing: Layout.delta.spacing, glazes: 3 })
-  first.run(head_start * first.feed.spacing)
+  first.run(head_start(first.plan) * first.feed.spacing)
   first
+}
+
+// A layout has already run for this many beats when it appears, which is enough to fill most of the
+// tile. The fewer outlets share the tile, the more rows each has to fill.
+fn head_start(plan: Plan) -> Int {
+  outlets = Outlet.all.count(
+    outlet => plan.widths.any((link, _) => link.first == outlet.peg or link.second == outlet.peg)
+  )
+  100 + 600 / max(outlets, 1)
 }
 
 // Returns how many ticks were run.
@@ -84,8 +91,8 @@ fn wander() {
 }
 
 pub fn load(plan: Plan, spacing: Spacing) {
-  @experiment.start_over(plan, spacing, head_start)
-  (@rows_back, @on_show_since) = (0.0, head_start)
+  @experiment.start_over(plan, spacing, head_start(plan))
+  (@rows_back, @on_show_since) = (0.0, @experiment.chip.released)
   if @fits_rows { @row_beats = sheet.usual_row }
   read_rhythm()
 }
