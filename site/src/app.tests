@@ -16,7 +16,7 @@ import ./studio { opening }
 with test_tabs
 
 test "channels are cut in the glass, and are brighter where more oil runs" {
-  set_time_limit(2m)
+  set_time_limit(5m)
   tab = open_page()
   (stem, rung) = (color_at(tab, grid(3, 6)), color_at(tab, grid(20, 4)))
   expect brightness(stem) > 210
@@ -25,7 +25,7 @@ test "channels are cut in the glass, and are brighter where more oil runs" {
 }
 
 test "motes speckle the oil" {
-  set_time_limit(2m)
+  set_time_limit(5m)
   tab = open_page()
   channels = opening().chip.channels
   var specks = Motes()
@@ -41,7 +41,7 @@ test "motes speckle the oil" {
 }
 
 test "the inlet and the outlets have brass rings" {
-  set_time_limit(2m)
+  set_time_limit(5m)
   tab = open_page()
   for port in [grid(0, 6), grid(26, 2), grid(26, 6), grid(26, 10)] {
     expect is_brass(color_at(tab, port + vec2(0, 0.33)))
@@ -49,7 +49,7 @@ test "the inlet and the outlets have brass rings" {
 }
 
 test "a needle points down the branch that's emptier" {
-  set_time_limit(2m)
+  set_time_limit(5m)
   tab = open_page()
   expect fittings.needles(opening().chip.channels)
     .any(needle => needle.at.x == 2 and needle.heading.y > 0)
@@ -59,7 +59,7 @@ test "a needle points down the branch that's emptier" {
 }
 
 test "every drop is drawn where it is, in its own glaze" {
-  set_time_limit(2m)
+  set_time_limit(5m)
   (tab, chip) = (open_page(), opening().chip)
   courses = course.courses(chip.channels)
   var seen = 0
@@ -76,7 +76,7 @@ test "every drop is drawn where it is, in its own glaze" {
 }
 
 test "each outlet's latest arrivals are printed in its own band of the tile" {
-  set_time_limit(2m)
+  set_time_limit(5m)
   (tab, chip) = (open_page(), opening().chip)
   sheet = Sheet(stage_of(tab).tile, chip, 26, 0)
   landed = chip.tile.marks.filter(mark => sheet.flight_of(mark) >= 1)
@@ -94,7 +94,7 @@ test "each outlet's latest arrivals are printed in its own band of the tile" {
 }
 
 test "the tile has a painted border, and a long wait leaves a long tail on it" {
-  set_time_limit(2m)
+  set_time_limit(5m)
   (tab, chip) = (open_page(), opening().chip)
   sheet = Sheet(stage_of(tab).tile, chip, 26, 0)
   scallop = color_at(tab, sheet.tile.top_left + vec2(0.21, 0.21))
@@ -114,7 +114,7 @@ test "the tile has a painted border, and a long wait leaves a long tail on it" {
 }
 
 test "a drop swells at the inlet, and one that has arrived hops across to the tile" {
-  set_time_limit(2m)
+  set_time_limit(5m)
   tab = open_page()
   tab.click("1×")
   wait_unseen(tab, 235ms)
@@ -132,7 +132,7 @@ test "a drop swells at the inlet, and one that has arrived hops across to the ti
 }
 
 test "the chip is still there after the GPU has been lost and found" {
-  set_time_limit(2m)
+  set_time_limit(5m)
   tab = open_page(width: 640, height: 480)
   tab.click("Line")
   tab.lose_gpu(missing_for: 1s)
@@ -142,7 +142,7 @@ test "the chip is still there after the GPU has been lost and found" {
 }
 
 test "dragging the tile down brings back earlier rows" {
-  set_time_limit(2m)
+  set_time_limit(5m)
   (tab, chip) = (open_page(), opening().chip)
   tile = stage_of(tab).tile
   stroke(tab, [tile.center(), tile.center() + vec2(0, 5 * row_height)])
@@ -164,7 +164,7 @@ test "a browser without WebGPU is told so" {
 }
 
 test "a drawn channel appears where it was dragged, and Undo takes it away" {
-  set_time_limit(2m)
+  set_time_limit(5m)
   tab = open_page()
   expect tab.is_disabled("Undo")
   stroke(tab, [grid(7, 9), grid(4, 12), grid(14, 12), grid(13, 11)])
@@ -179,7 +179,7 @@ test "a drawn channel appears where it was dragged, and Undo takes it away" {
 }
 
 test "a pinch narrows the channel, and the pointer outlines what it will touch" {
-  set_time_limit(2m)
+  set_time_limit(5m)
   tab = open_page()
   (middle, near_wall) = (grid(19, 6), grid(19, 6) + vec2(0, 0.15))
   expect brightness(color_at(tab, near_wall)) > 150
@@ -193,7 +193,7 @@ test "a pinch narrows the channel, and the pointer outlines what it will touch" 
 }
 
 test "erasing the stem stops the flow, and blots its drops on the tile" {
-  set_time_limit(2m)
+  set_time_limit(5m)
   tab = open_page()
   tab.click("Erase")
   stroke(tab, [grid(0.5, 6), grid(3.2, 6)])

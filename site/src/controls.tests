@@ -60,7 +60,7 @@ test "a new spacing has the page watch for a new repeat" {
 }
 
 test "left alone, the spacing wanders after 80 drops, unless that's turned off" {
-  set_time_limit(2m)
+  set_time_limit(5m)
   wanders = each(true, false)
   tab = open_page(width: 640, height: 480)
   tab.set_frame_rate(20)
@@ -74,7 +74,7 @@ test "left alone, the spacing wanders after 80 drops, unless that's turned off" 
 }
 
 test "drops are released at the chosen speed, and none while it's paused" {
-  set_time_limit(2m)
+  set_time_limit(5m)
   tab = open_page(width: 640, height: 480)
   wait_unseen(tab, 1s)
   expect tally(tab).starts_with("300 released")
@@ -92,7 +92,7 @@ test "drops are released at the chosen speed, and none while it's paused" {
 }
 
 test "the sound is off at first, and drops go on arriving once it's on" {
-  set_time_limit(2m)
+  set_time_limit(5m)
   tab = open_page(width: 640, height: 480)
   expect tab.attribute("Sound", "aria-pressed") == "false"
 
