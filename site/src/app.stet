@@ -8,6 +8,7 @@ import ./controls
 import ./hand
 import ./help
 import ./picture/scene { Scene }
+import ./rules/chip { Chip }
 import ./studio
 
 var screen: HTMLCanvasElement? = none
@@ -45,6 +46,9 @@ task play {
 }
 
 view Page() {
+  // After the opening one, only the layouts' buttons and Surprise start a new chip and tile.
+  claim never uses Chip.new except [controls.Layouts, studio.invent, studio.opening]
+
   <main class="dark" on.keydown={help.hear(event)}>
     <header>
       <hgroup>

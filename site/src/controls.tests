@@ -1,5 +1,5 @@
 import test_tabs { BrowserTab, css, open_tab }
-import ./looking { open_page, wait_unseen }
+import ./looking { grid, open_page, stroke, wait_unseen }
 
 with test_tabs
 
@@ -38,6 +38,22 @@ test "Surprise brings a new chip, and Undo brings back the old one" {
 
   tab.click("Undo")
   expect tab.texts(css("header [aria-pressed=true]")) == ["Delta"]
+}
+
+test "no control but the layouts loses a drop or a mark" {
+  tab = open_tab("/")
+  tab.click("Line")
+  tab.click("Pinch")
+  stroke(tab, [grid(3, 6)])
+  for button in ["Undo", "Redo", "Wander", "Fit", "Sound", "4×", "Pause"] {
+    tab.click(button)
+    expect tally(tab) == "700 released = 9 in channels + 691 printed"
+  }
+
+  for (dial, setting) in [("Spacing", "50"), ("Glazes", "5"), ("Row", "30")] {
+    tab.type(dial, setting)
+    expect tally(tab) == "700 released = 9 in channels + 691 printed"
+  }
 }
 
 test "setting the row by hand stops it fitting, until Fit is pressed" {

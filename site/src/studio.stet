@@ -1,7 +1,7 @@
 // The page's state: the experiment, how fast it runs, and how its tile is shown.
 import ./chimes
 import ./picture/sheet { RowBeats }
-import ./rules/chip { Feed, GlazeCount, Spacing }
+import ./rules/chip { Chip, Feed, GlazeCount, Spacing }
 import ./rules/experiment { Experiment }
 import ./rules/lattice { Outlet }
 import ./rules/layouts { Layout }
@@ -58,6 +58,9 @@ fn head_start(plan: Plan) -> Int {
 
 // Returns how many ticks were run.
 pub fn advance(seconds: F64) -> Int {
+  // However long the page is left to run, it keeps its chip and its tile.
+  claim Chip.new never called
+
   if @is_paused { return 0 }
 
   @unspent += seconds * F64(ticks_per_second * @speed.times)

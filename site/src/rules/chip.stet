@@ -29,6 +29,13 @@ pub type Chip {
     afloat(@channels, number) + @tile.copies(number)
       == (if 0 <= number < @released { 1 } else { 0 })
   }
+  claim every method { @carries_on_from(old self) }
+
+// Whether nothing has been lost since the chip was `earlier`. Its marks are all still there, in the
+// same order, and every drop that it had released still has to be accounted for.
+pub spec fn Chip.carries_on_from(self, earlier: Chip) -> Bool {
+  @tile.marks.starts_with(earlier.tile.marks) and @released >= earlier.released
+}
 
 // How many times the drop with this number is in a channel.
 spec fn afloat(channels: [Channel], number: Int) -> Int {
@@ -49,8 +56,6 @@ pub fn Chip.drops_afloat(self) -> Int { @channels.sum(channel => channel.riders.
 // Moves everything on by one tick. If a drop has entered or left a channel, the flow is then worked
 // out again.
 pub fn Chip.tick(edit self, feed: Feed) {
-  claim @tile.marks.starts_with(old @tile.marks)
-
   @ticks += 1
   loads = @loads()
   overshoots = @carry_drops()
@@ -75,7 +80,6 @@ fn Chip.carry_drops(edit self) -> List<Size> {
 // If a drop has reached the end of this channel, it's printed, or goes on by the strongest branch.
 // It waits while there's no room in that branch, and never settles for a weaker one.
 fn Chip.pass_on(edit self, index: Size, overshoot: Size) {
-  claim @tile.marks.starts_with(old @tile.marks)
   claim only_the_strongest_gained(old @channels, @channels, (old @channels)[index].to)
 
   // A drop that can go on does so.
@@ -139,8 +143,6 @@ fn Chip.settle_flows(edit self) {
 
 // Changes the channels to match a plan. The drops in any that have gone are blotted on the tile.
 pub fn Chip.follow(edit self, plan: Plan) {
-  claim @tile.marks.starts_with(old @tile.marks)
-
   for index in reverse 0..@channels.size {
     if plan.widths.get(@channels[index].link()) is some(width) {
       @channels[index].width = width
@@ -158,8 +160,6 @@ pub fn Chip.follow(edit self, plan: Plan) {
 }
 
 fn Chip.blot(edit self, index: Size) {
-  claim @tile.marks.starts_with(old @tile.marks)
-
   erased = @channels.remove(index)
   for rider in erased.riders {
     @tile.marks.push(Mark { drop: rider.drop, outlet: none, time: @now, tick: @ticks })

@@ -12,6 +12,8 @@ pub type Experiment {
   history: undo.History<Plan>,
   undisturbed_since: Size = 0,
 }
+  // Only starting over loses a drop or a mark.
+  claim every method except [start_over] { @chip.carries_on_from(old @chip) }
 
 pub fn Experiment.new(plan: Plan, feed: Feed) -> Experiment {
   Experiment { plan, chip: Chip(plan), feed, history: undo.History<Plan>.new(max_steps: 200) }

@@ -37,6 +37,20 @@ test "a whole stroke is one step to undo and redo, and the chip follows" {
   expect experiment.stem_width() == "pinched" and not experiment.can_redo()
 }
 
+test "Undo and Redo keep the tile and the drops" {
+  var experiment = steady_ladder()
+  (before, chip) = (copy experiment.plan, copy experiment.chip)
+  experiment.pinch_stem()
+  experiment.finish_stroke(before)
+
+  experiment.undo()
+  expect experiment.chip == chip
+
+  experiment.redo()
+  expect experiment.chip.tile == chip.tile and experiment.chip.released == chip.released
+  expect experiment.chip.drops_afloat() == chip.drops_afloat() > 0
+}
+
 test "a new spacing or a pinch has the rhythm read afresh, but new glazes don't" {
   var recolored = steady_ladder()
   var respaced = copy recolored, pinched = copy recolored
