@@ -41,12 +41,35 @@ pub type Channel {
   claim every i in 1..@riders.size { @riders[i].at + gap <= @riders[i - 1].at }
 
 pub fn Channel.new(link: Link, width: Width) -> Channel {
-  claim result.riders.is_empty()
+  claim result.riders.is_empty() and result.link() == link and result.width == width
 
   Channel { from: link.first, to: link.second, width }
 }
 
-pub fn Channel.link(self) -> Link { Link { first: min(@from, @to), second: max(@from, @to) } }
+pub fn Channel.link(self) -> Link {
+  claim (result.first, result.second) == (@from, @to)
+    or (result.first, result.second) == (@to, @from)
+
+  Link { first: min(@from, @to), second: max(@from, @to) }
+}
+
+// Whether two channels join the same pegs and have the same drops in the same places, though they
+// may face opposite ways.
+pub spec fn Channel.stands_as(self, other: Channel) -> Bool {
+  if @from == other.from { return @to == other.to and @riders == other.riders }
+
+  @from == other.to
+    and @to == other.from
+    and @riders.size == other.riders.size
+    and every i, rider in @riders {
+      rider.drop == other.riders[@riders.size - 1 - i].drop
+        and rider.at + other.riders[@riders.size - 1 - i].at == length
+    }
+}
+
+pub spec fn Channel.holds(self, drop: Drop) -> Bool {
+  any rider in @riders { rider.drop == drop }
+}
 
 // How many times the drop with this number is in the channel.
 pub spec fn Channel.copies(self, number: Int) -> Int {

@@ -29,6 +29,10 @@ pub type Chip {
     afloat(@channels, number) + @tile.copies(number)
       == (if 0 <= number < @released { 1 } else { 0 })
   }
+  // No two channels join the same pegs.
+  claim every i, one in @channels {
+    every j, other in @channels { i == j or one.link() != other.link() }
+  }
   claim every method { @carries_on_from(old self) }
 
 // Whether nothing has been lost since the chip was `earlier`. Its marks are all still there, in the
@@ -42,7 +46,41 @@ spec fn afloat(channels: [Channel], number: Int) -> Int {
   channels.sum(channel => channel.copies(number))
 }
 
+// Whether the chip has just the plan's channels, at the plan's widths.
+pub spec fn Chip.matches(self, plan: Plan) -> Bool {
+  (every channel in @channels { plan.widths.get(channel.link()) == channel.width })
+    and every link, _ in plan.widths {
+      any channel in @channels { channel.link() == link }
+    }
+}
+
+// Whether the chip has only been edited to fit a plan since it was `earlier`. The drops in each
+// channel that's gone are blotted, nothing else is printed, and the others are just where they
+// were.
+pub spec fn Chip.is_edit_of(self, earlier: Chip, plan: Plan) -> Bool {
+  @released == earlier.released
+    and (every was in earlier.channels { @has_kept_or_blotted(was, plan) })
+    and every i in earlier.tile.marks.size..@tile.marks.size {
+      is_fair_blot(@tile.marks[i], earlier.channels, plan)
+    }
+}
+
+spec fn Chip.has_kept_or_blotted(self, was: Channel, plan: Plan) -> Bool {
+  if plan.widths.has(was.link()) {
+    any channel in @channels { channel.stands_as(was) }
+  } else {
+    every rider in was.riders { @tile.has_blot(rider.drop) }
+  }
+}
+
+spec fn is_fair_blot(mark: Mark, before: [Channel], plan: Plan) -> Bool {
+  mark.outlet is none
+    and any was in before { was.holds(mark.drop) and not plan.widths.has(was.link()) }
+}
+
 pub fn Chip.new(plan: Plan) -> Chip {
+  claim result.matches(plan)
+
   var chip = Chip {}
   chip.follow(plan)
   chip
@@ -56,6 +94,8 @@ pub fn Chip.drops_afloat(self) -> Int { @channels.sum(channel => channel.riders.
 // Moves everything on by one tick. If a drop has entered or left a channel, the flow is then worked
 // out again.
 pub fn Chip.tick(edit self, feed: Feed) {
+  claim have_same_links(old @channels, @channels)
+
   @ticks += 1
   loads = @loads()
   overshoots = @carry_drops()
@@ -64,11 +104,18 @@ pub fn Chip.tick(edit self, feed: Feed) {
   if @loads() != loads { @settle_flows() }
 }
 
+spec fn have_same_links(before: [Channel], after: [Channel]) -> Bool {
+  after.size == before.size and every i, channel in after {
+    channel.link() == before[i].link() and channel.width == before[i].width
+  }
+}
+
 // How many drops each channel holds.
 fn Chip.loads(self) -> List<Size> { @channels.map(channel => channel.riders.size) }
 
 // Returns how far past its channel's end each first drop would have gone.
 fn Chip.carry_drops(edit self) -> List<Size> {
+  claim have_same_links(old @channels, @channels)
   claim identical(@tile, old @tile)
 
   stops = @channels.map(channel => fork.stop_line(@channels, channel))
@@ -80,6 +127,7 @@ fn Chip.carry_drops(edit self) -> List<Size> {
 // If a drop has reached the end of this channel, it's printed, or goes on by the strongest branch.
 // It waits while there's no room in that branch, and never settles for a weaker one.
 fn Chip.pass_on(edit self, index: Size, overshoot: Size) {
+  claim have_same_links(old @channels, @channels)
   claim only_the_strongest_gained(old @channels, @channels, (old @channels)[index].to)
 
   // A drop that can go on does so.
@@ -113,6 +161,7 @@ fn Chip.pass_on(edit self, index: Size, overshoot: Size) {
 
 // Releases a drop once `spacing` ticks have passed since the last, as soon as there's room for it.
 fn Chip.pump(edit self, feed: Feed) {
+  claim have_same_links(old @channels, @channels)
   claim identical(@tile, old @tile)
   claim only_the_strongest_gained(old @channels, @channels, lattice.inlet)
 
@@ -135,7 +184,11 @@ spec fn only_the_strongest_gained(before: [Channel], after: [Channel], peg: Peg)
 }
 
 fn Chip.settle_flows(edit self) {
-  claim identical(@tile, old @tile)
+  claim identical(self, Chip { ..old self, channels: @channels })
+  claim @channels.size == old @channels.size
+  claim every i, channel in @channels {
+    channel.stands_as((old @channels)[i]) and channel.width == (old @channels)[i].width
+  }
 
   flows = oil.flows(@channels)
   for index in 0..@channels.size { @channels[index].set_flow(flows[index]) }
@@ -143,25 +196,71 @@ fn Chip.settle_flows(edit self) {
 
 // Changes the channels to match a plan. The drops in any that have gone are blotted on the tile.
 pub fn Chip.follow(edit self, plan: Plan) {
+  claim @matches(plan)
+  claim @is_edit_of(old self, plan)
+
+  @resize_or_erase(plan)
+  @add_missing(plan)
+  @settle_flows()
+}
+
+fn Chip.resize_or_erase(edit self, plan: Plan) {
+  claim every channel in @channels { plan.widths.get(channel.link()) == channel.width }
+  claim @is_edit_of(old self, plan)
+
+  spec start = self
   for index in reverse 0..@channels.size {
+    invariant @released == start.released and @tile.marks.starts_with(start.tile.marks)
+    invariant index <= @channels.size
+    invariant every i in 0..index { @channels[i] == start.channels[i] }
+    invariant every i in index..@channels.size {
+      plan.widths.get(@channels[i].link()) == @channels[i].width
+    }
+
+    invariant every i in index..start.channels.size {
+      @has_kept_or_blotted(start.channels[i], plan)
+    }
+
+    invariant every i in start.tile.marks.size..@tile.marks.size {
+      is_fair_blot(@tile.marks[i], start.channels, plan)
+    }
+
     if plan.widths.get(@channels[index].link()) is some(width) {
       @channels[index].width = width
     } else {
       @blot(index)
     }
   }
-
-  present = Set.of(@channels.map(channel => channel.link()))
-  for link, width in plan.widths {
-    if not present.has(link) { @channels.push(Channel(link, width)) }
-  }
-
-  @settle_flows()
 }
 
 fn Chip.blot(edit self, index: Size) {
+  spec gone = (old @channels)[index]
+  claim @released == old @released
+  claim @channels == (old @channels)[..index] + (old @channels)[index + 1..]
+  claim every rider in gone.riders { @tile.has_blot(rider.drop) }
+  claim every i in old @tile.marks.size..@tile.marks.size {
+    @tile.marks[i].outlet is none and gone.holds(@tile.marks[i].drop)
+  }
+
   erased = @channels.remove(index)
   for rider in erased.riders {
     @tile.marks.push(Mark { drop: rider.drop, outlet: none, time: @now, tick: @ticks })
+  }
+}
+
+fn Chip.add_missing(edit self, plan: Plan) {
+  proved require every channel in @channels { plan.widths.get(channel.link()) == channel.width }
+  claim identical(self, Chip { ..old self, channels: @channels })
+  claim @channels.starts_with(old @channels) and @matches(plan)
+
+  present = Set.of(@channels.map(channel => channel.link()))
+  for link, width in plan.widths {
+    invariant @channels.starts_with(old @channels)
+    invariant every i in old @channels.size..@channels.size { not _rest.has(@channels[i].link()) }
+    invariant every done, _ in plan.widths {
+      _rest.has(done) or any channel in @channels { channel.link() == done }
+    }
+
+    if not present.has(link) { @channels.push(Channel(link, width)) }
   }
 }

@@ -123,6 +123,31 @@ test "while a tangle is meddled with, no drop jumps, and each turn is down the s
   }
 }
 
+test "an edit blots just the drops of what it erases, and moves no other" {
+  var rng = random.new(each(1..=3))
+  var plan = tangle(edit rng)
+  var chip = Chip(plan), blots = 0
+  for _ in 0..40 {
+    chip.run(60, spacing: 12)
+    (places, printed) = (chip.places(), chip.tile.marks.size)
+    for _ in 0..60 { meddle(edit plan, edit rng) }
+    chip.follow(plan)
+
+    fresh = chip.tile.marks[printed..]
+    expect fresh.all(mark => mark.outlet is none)
+    for number, place in places {
+      is_spared = plan.widths.has(place.0)
+      expect chip.places().get(number) == if is_spared { some(place) } else { none }
+      expect fresh.any(mark => mark.drop.number == number) != is_spared
+    }
+
+    expect oil.flows(chip.channels) == chip.channels.map(channel => Int(channel.flow))
+    blots += fresh.size
+  }
+
+  expect blots > 0
+}
+
 test "after every tick, the flows are those for where the drops now are" {
   var rng = random.new(each(1..=3))
   var chip = Chip(tangle(edit rng))

@@ -12,14 +12,23 @@ pub type Experiment {
   history: undo.History<Plan>,
   undisturbed_since: Size = 0,
 }
+  // The chip has the channels that were drawn, and only drawing changes them.
+  claim @chip.matches(@plan)
+  claim every pub method except [redraw, undo, redo, start_over] { identical(@plan, old @plan) }
+
   // Only starting over loses a drop or a mark.
   claim every method except [start_over] { @chip.carries_on_from(old @chip) }
+
+  // Only running moves a drop. Anything else blots just those in the channels that it erases.
+  claim every method except [run, start_over] { @chip.is_edit_of(old @chip, @plan) }
 
 pub fn Experiment.new(plan: Plan, feed: Feed) -> Experiment {
   Experiment { plan, chip: Chip(plan), feed, history: undo.History<Plan>.new(max_steps: 200) }
 }
 
 pub fn Experiment.run(edit self, ticks: Int) {
+  claim never uses Chip.follow
+
   for _ in 0..ticks { @chip.tick(@feed) }
 }
 
@@ -45,9 +54,9 @@ pub fn Experiment.set_glazes(edit self, glazes: GlazeCount) { @feed.glazes = gla
 
 // Changes the channels at once. A stroke makes many such changes, and then calls `finish_stroke`.
 pub fn Experiment.redraw(edit self, take plan: Plan) {
-  if plan == @plan { return }
-  @plan = plan
-  @follow_plan()
+  claim @plan == plan
+
+  if plan != @plan { @follow(plan) }
 }
 
 // Makes all that has changed since the plan was `before` into one step for Undo.
@@ -60,15 +69,18 @@ pub fn Experiment.can_redo(self) -> Bool { @history.can_redo() }
 
 // These bring back the channels, and not the drops that were in them.
 pub fn Experiment.undo(edit self) {
-  if @history.undo(edit @plan) { @follow_plan() }
+  var plan = @plan
+  if @history.undo(edit plan) { @follow(plan) }
 }
 
 pub fn Experiment.redo(edit self) {
-  if @history.redo(edit @plan) { @follow_plan() }
+  var plan = @plan
+  if @history.redo(edit plan) { @follow(plan) }
 }
 
-fn Experiment.follow_plan(edit self) {
-  @chip.follow(@plan)
+fn Experiment.follow(edit self, take plan: Plan) {
+  @chip.follow(plan)
+  @plan = plan
   @undisturbed_since = @chip.released
 }
 
@@ -76,8 +88,8 @@ fn Experiment.follow_plan(edit self) {
 // brings back the old channels.
 pub fn Experiment.start_over(edit self, take plan: Plan, spacing: Spacing, beats: Int) {
   before = replace(edit @plan, plan)
-  @finish_stroke(before)
   (@chip, @undisturbed_since) = (Chip(@plan), 0)
+  @finish_stroke(before)
   @feed.spacing = spacing
   @run(beats * spacing)
 }

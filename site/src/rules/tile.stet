@@ -19,5 +19,9 @@ pub spec fn Tile.copies(self, number: Int) -> Int {
   @marks.count(mark => mark.drop.number == number)
 }
 
+pub spec fn Tile.has_blot(self, drop: Drop) -> Bool {
+  any mark in @marks { mark.drop == drop and mark.outlet is none }
+}
+
 // How long the drop took from the inlet to the tile. The first drop is released after one beat.
 pub fn Mark.journey(self) -> Int { @time - (@drop.number + 1) * beat }
