@@ -14,6 +14,9 @@ pub type Position = Int where 0 <= it <= length
 pub const pump_flow = 504_000
 pub type Flow = Int where 0 <= it <= pump_flow
 
+// No drop goes further than this along a channel in one tick. It's well short of `gap`.
+pub const top_pace = 12_000
+
 // `bore` is a percentage of the width that a channel is drawn with.
 pub table Width | bore: Int {
   hair          | 42
@@ -67,6 +70,19 @@ pub spec fn Channel.stands_as(self, other: Channel) -> Bool {
     }
 }
 
+// How far a rider is from the peg at one end.
+pub spec fn Channel.distance(self, peg: Peg, rider: Rider) -> Int {
+  if peg == @from { rider.at } else { length - rider.at }
+}
+
+// Whether these are the drops that `was` had, each carried along by at most one tick's worth.
+pub spec fn Channel.is_carried_from(self, was: Channel) -> Bool {
+  @riders.size == was.riders.size and every i, rider in @riders {
+    rider.drop == was.riders[i].drop
+      and was.riders[i].at <= rider.at <= was.riders[i].at + was.pace()
+  }
+}
+
 pub spec fn Channel.holds(self, drop: Drop) -> Bool {
   any rider in @riders { rider.drop == drop }
 }
@@ -83,7 +99,12 @@ pub fn Channel.resistance(self) -> F64 {
 }
 
 // How far the oil carries a drop in one tick. The same flow runs faster through a narrower bore.
-pub fn Channel.pace(self) -> Size { @flow / @width.bore }
+pub fn Channel.pace(self) -> Size {
+  claim result <= top_pace
+  claim if @flow == 0 { result == 0 }
+
+  @flow / @width.bore
+}
 
 // A negative flow runs from `to` to `from`, so the channel turns to face that way.
 pub fn Channel.set_flow(edit self, flow: Int) {
@@ -114,11 +135,7 @@ fn mirrored(rider: Rider) -> Rider { Rider { drop: rider.drop, at: length - ride
 // behind it.
 pub fn Channel.carry(edit self, stop: Position) {
   claim identical(self, Channel { ..old self, riders: @riders })
-  claim @riders.size == old @riders.size
-  claim every i in 0..@riders.size {
-    @riders[i].drop == (old @riders)[i].drop and @riders[i].at >= (old @riders)[i].at
-  }
-
+  claim @is_carried_from(old self)
   claim every number: Int { @copies(number) == (old self).copies(number) }
 
   pace = @pace()

@@ -3,9 +3,12 @@
 import ./channel { Channel, Drop, Glaze }
 import ./fork
 import ./lattice { Peg }
+import ./motion
 import ./oil
 import ./plan { Plan }
 import ./tile { Mark, Tile, beat }
+
+part proofs/chip
 
 // The ticks from one drop to the next, and how many glazes take turns.
 pub type Spacing = Int where 12 <= it <= 72
@@ -34,6 +37,11 @@ pub type Chip {
     every j, other in @channels { i == j or one.link() != other.link() }
   }
   claim every method { @carries_on_from(old self) }
+
+  // Apart from edits, all that other modules can do to a chip keeps the rules of a tick.
+  claim every pub method except [follow] {
+    motion.moves_fairly(old self, self) and motion.prints_fairly(old self, self)
+  }
 
 // Whether nothing has been lost since the chip was `earlier`. Its marks are all still there, in the
 // same order, and every drop that it had released still has to be accounted for.
@@ -92,22 +100,21 @@ pub fn Chip.is_flowing(self) -> Bool { fork.way_out(@channels, lattice.inlet) is
 pub fn Chip.drops_afloat(self) -> Int { @channels.sum(channel => channel.riders.size) }
 
 // Moves everything on by one tick. If a drop has entered or left a channel, the flow is then worked
-// out again.
+// out again. Its steps are given the chip from the `start` of the tick only for their proofs.
 pub fn Chip.tick(edit self, feed: Feed) {
-  claim have_same_links(old @channels, @channels)
-
+  spec start = self
   @ticks += 1
   loads = @loads()
   overshoots = @carry_drops()
-  for index, overshoot in overshoots { @pass_on(index, overshoot) }
-  @pump(feed)
-  if @loads() != loads { @settle_flows() }
-}
+  for index, overshoot in overshoots {
+    invariant is_under_way(start, self) and motion.prints_fairly(start, self)
+    invariant @released == start.released and @tile.marks.starts_with(start.tile.marks)
 
-spec fn have_same_links(before: [Channel], after: [Channel]) -> Bool {
-  after.size == before.size and every i, channel in after {
-    channel.link() == before[i].link() and channel.width == before[i].width
+    @pass_on(index, overshoot, proof_only(start))
   }
+
+  @pump(feed, proof_only(start))
+  if @loads() != loads { @settle_flows() }
 }
 
 // How many drops each channel holds.
@@ -115,8 +122,11 @@ fn Chip.loads(self) -> List<Size> { @channels.map(channel => channel.riders.size
 
 // Returns how far past its channel's end each first drop would have gone.
 fn Chip.carry_drops(edit self) -> List<Size> {
-  claim have_same_links(old @channels, @channels)
-  claim identical(@tile, old @tile)
+  claim have_same_oil(old @channels, @channels)
+  claim identical(self, Chip { ..old self, channels: @channels })
+  claim result.size == @channels.size
+    and every i, overshoot in result { overshoot <= @channels[i].pace() }
+  claim every i, channel in @channels { channel.is_carried_from((old @channels)[i]) }
 
   stops = @channels.map(channel => fork.stop_line(@channels, channel))
   overshoots = @channels.map(channel => channel.overshoot())
@@ -126,8 +136,11 @@ fn Chip.carry_drops(edit self) -> List<Size> {
 
 // If a drop has reached the end of this channel, it's printed, or goes on by the strongest branch.
 // It waits while there's no room in that branch, and never settles for a weaker one.
-fn Chip.pass_on(edit self, index: Size, overshoot: Size) {
-  claim have_same_links(old @channels, @channels)
+fn Chip.pass_on(edit self, index: Size, overshoot: Size, start: ProofOnly<Chip>) {
+  proved require index < @channels.size and overshoot <= @channels[index].pace()
+  proved require is_under_way(start, self) and motion.prints_fairly(start, self)
+  claim is_under_way(start, self) and motion.prints_fairly(start, self)
+  claim @released == old @released
   claim only_the_strongest_gained(old @channels, @channels, (old @channels)[index].to)
 
   // A drop that can go on does so.
@@ -160,8 +173,9 @@ fn Chip.pass_on(edit self, index: Size, overshoot: Size) {
 }
 
 // Releases a drop once `spacing` ticks have passed since the last, as soon as there's room for it.
-fn Chip.pump(edit self, feed: Feed) {
-  claim have_same_links(old @channels, @channels)
+fn Chip.pump(edit self, feed: Feed, start: ProofOnly<Chip>) {
+  proved require is_under_way(start, self) and @released == start.released
+  claim is_under_way(start, self)
   claim identical(@tile, old @tile)
   claim only_the_strongest_gained(old @channels, @channels, lattice.inlet)
 

@@ -15,6 +15,12 @@ pub const reach = (columns + 1) / 2
 pub fn column_of(peg: Peg) -> Int { peg * 2 % columns }
 pub fn row_of(peg: Peg) -> Int { peg * 2 / columns }
 
+// The rule for ties at a fork relies on this.
+pub proof fn pegs_are_in_reading_order(a: Peg, b: Peg) {
+  claim (a < b)
+    == (row_of(a) < row_of(b) or (row_of(a) == row_of(b) and column_of(a) < column_of(b)))
+}
+
 pub fn peg_at(column: Int, row: Int) -> Peg? {
   if not (0 <= column < columns and 0 <= row < rows) or (column + row) % 2 != 0 { return none }
   Peg.of((row * columns + column) / 2)
@@ -48,6 +54,8 @@ pub table Outlet | peg: Peg {
 }
 
 pub fn outlet_at(peg: Peg) -> Outlet? {
+  claim every outlet: Outlet { (result == outlet) == (outlet.peg == peg) }
+
   if column_of(peg) != columns - 1 { return none }
   Outlet.all.first_where(outlet => outlet.peg == peg)
 }

@@ -1,0 +1,50 @@
+// What one tick may do to the drops, and what it has to do. `Chip.tick` claims all of this. It
+// compares a chip before the tick with the chip after it, and goes by the flows from before.
+import ./channel { Channel, Drop, Rider, gap, length }
+import ./chip { Chip }
+import ./fork { is_strongest }
+import ./lattice { Outlet, Peg }
+
+pub spec fn has_same_links(before: Chip, after: Chip) -> Bool {
+  after.channels.size == before.channels.size and every i, channel in after.channels {
+    channel.link() == before.channels[i].link() and channel.width == before.channels[i].width
+  }
+}
+
+// Every drop that's in a channel got to its place by a fair move.
+pub spec fn moves_fairly(before: Chip, after: Chip) -> Bool {
+  has_same_links(before, after) and every i, channel in after.channels {
+    every rider in channel.riders {
+      is_fair_move(before, i, rider.drop, channel.distance(before.channels[i].from, rider))
+    }
+  }
+}
+
+// A drop goes downstream, and no faster than the oil. It can only enter a channel from the peg that
+// it has just reached, and only if that channel is the strongest branch there.
+pub spec fn is_fair_move(before: Chip, index: Int, drop: Drop, at: Int) -> Bool {
+  channel = before.channels.get(index) else return false
+  (any was in channel.riders { was.drop == drop and was.at <= at <= was.at + channel.pace() })
+    or (at <= channel.pace()
+      and is_strongest(before.channels, channel.from, index)
+      and (is_due_at(before, channel.from, drop)
+        or (channel.from == lattice.inlet and drop.number == before.released)))
+}
+
+// Whether the drop is first in a channel that leads to this peg, and can get there in this tick.
+pub spec fn is_due_at(before: Chip, peg: Peg, drop: Drop) -> Bool {
+  any channel in before.channels {
+    channel.to == peg
+      and channel.riders.first() is some(first)
+      and first.drop == drop
+      and first.at + channel.pace() >= length
+  }
+}
+
+// Every new mark is of a drop that has just reached the outlet that the mark names.
+pub spec fn prints_fairly(before: Chip, after: Chip) -> Bool {
+  every i in before.tile.marks.size..after.tile.marks.size {
+    after.tile.marks[i].outlet is some(outlet)
+      and is_due_at(before, outlet.peg, after.tile.marks[i].drop)
+  }
+}
