@@ -1,8 +1,8 @@
 // The chip: its channels, the pump that feeds them, and the tile that they print on. Other modules
 // can change it only by `tick` and `follow`, so its claims hold whatever they do.
-import ./channel { Channel, Drop, Glaze }
+import ./channel { Channel, Drop, Glaze, top_pace }
 import ./fork
-import ./lattice { Peg }
+import ./lattice { Outlet, Peg }
 import ./motion
 import ./oil
 import ./plan { Plan }
@@ -77,7 +77,7 @@ spec fn Chip.has_kept_or_blotted(self, was: Channel, plan: Plan) -> Bool {
   if plan.widths.has(was.link()) {
     any channel in @channels { channel.stands_as(was) }
   } else {
-    every rider in was.riders { @tile.has_blot(rider.drop) }
+    every rider in was.riders { @tile.has_mark(rider.drop, none) }
   }
 }
 
@@ -100,8 +100,10 @@ pub fn Chip.is_flowing(self) -> Bool { fork.way_out(@channels, lattice.inlet) is
 pub fn Chip.drops_afloat(self) -> Int { @channels.sum(channel => channel.riders.size) }
 
 // Moves everything on by one tick. If a drop has entered or left a channel, the flow is then worked
-// out again. Its steps are given the chip from the `start` of the tick only for their proofs.
+// out again.
 pub fn Chip.tick(edit self, feed: Feed) {
+  claim motion.keeps_none_waiting(old self, self)
+
   spec start = self
   @ticks += 1
   loads = @loads()
@@ -109,11 +111,15 @@ pub fn Chip.tick(edit self, feed: Feed) {
   for index, overshoot in overshoots {
     invariant is_under_way(start, self) and motion.prints_fairly(start, self)
     invariant @released == start.released and @tile.marks.starts_with(start.tile.marks)
+    invariant has_served(start, self, index)
 
-    @pass_on(index, overshoot, proof_only(start))
+    spec was = self
+    @pass_on(index, overshoot)
+    proof passing_on_is_fair(start, was, self, index)
+    proof passing_on_serves(start, was, self, index)
   }
 
-  @pump(feed, proof_only(start))
+  @pump(feed)
   if @loads() != loads { @settle_flows() }
 }
 
@@ -136,10 +142,9 @@ fn Chip.carry_drops(edit self) -> List<Size> {
 
 // If a drop has reached the end of this channel, it's printed, or goes on by the strongest branch.
 // It waits while there's no room in that branch, and never settles for a weaker one.
-fn Chip.pass_on(edit self, index: Size, overshoot: Size, start: ProofOnly<Chip>) {
+fn Chip.pass_on(edit self, index: Size, overshoot: Size) {
   proved require index < @channels.size and overshoot <= @channels[index].pace()
-  proved require is_under_way(start, self) and motion.prints_fairly(start, self)
-  claim is_under_way(start, self) and motion.prints_fairly(start, self)
+  claim has_passed_on(old self, self, index)
   claim @released == old @released
   claim only_the_strongest_gained(old @channels, @channels, (old @channels)[index].to)
 
@@ -173,9 +178,8 @@ fn Chip.pass_on(edit self, index: Size, overshoot: Size, start: ProofOnly<Chip>)
 }
 
 // Releases a drop once `spacing` ticks have passed since the last, as soon as there's room for it.
-fn Chip.pump(edit self, feed: Feed, start: ProofOnly<Chip>) {
-  proved require is_under_way(start, self) and @released == start.released
-  claim is_under_way(start, self)
+fn Chip.pump(edit self, feed: Feed) {
+  claim has_pumped(old self, self)
   claim identical(@tile, old @tile)
   claim only_the_strongest_gained(old @channels, @channels, lattice.inlet)
 
@@ -251,7 +255,7 @@ fn Chip.blot(edit self, index: Size) {
   spec gone = (old @channels)[index]
   claim @released == old @released
   claim @channels == (old @channels)[..index] + (old @channels)[index + 1..]
-  claim every rider in gone.riders { @tile.has_blot(rider.drop) }
+  claim every rider in gone.riders { @tile.has_mark(rider.drop, none) }
   claim every i in old @tile.marks.size..@tile.marks.size {
     @tile.marks[i].outlet is none and gone.holds(@tile.marks[i].drop)
   }

@@ -48,3 +48,26 @@ pub spec fn prints_fairly(before: Chip, after: Chip) -> Bool {
       and is_due_at(before, outlet.peg, after.tile.marks[i].drop)
   }
 }
+
+// No drop that's waiting at the end of a channel is held up without a reason.
+pub spec fn keeps_none_waiting(before: Chip, after: Chip) -> Bool {
+  every channel in before.channels { has_gone_on(before, after, channel) }
+}
+
+// At an outlet the drop is printed. Elsewhere, if the strongest branch has room, then that takes
+// either this drop or one that's merging with it.
+pub spec fn has_gone_on(before: Chip, after: Chip, channel: Channel) -> Bool {
+  first = channel.riders.first() else return true
+  if first.at < length { return true }
+  if lattice.outlet_at(channel.to) is some(outlet) {
+    return after.tile.has_mark(first.drop, outlet)
+  }
+
+  every i, branch in before.channels {
+    if is_strongest(before.channels, channel.to, i)
+        and every rider in branch.riders { rider.at >= gap } {
+      after.channels.get(i) is some(entered)
+        and any rider in entered.riders { is_due_at(before, channel.to, rider.drop) }
+    }
+  }
+}

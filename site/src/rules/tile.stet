@@ -19,8 +19,8 @@ pub spec fn Tile.copies(self, number: Int) -> Int {
   @marks.count(mark => mark.drop.number == number)
 }
 
-pub spec fn Tile.has_blot(self, drop: Drop) -> Bool {
-  any mark in @marks { mark.drop == drop and mark.outlet is none }
+pub spec fn Tile.has_mark(self, drop: Drop, outlet: Outlet?) -> Bool {
+  any mark in @marks { mark.drop == drop and mark.outlet == outlet }
 }
 
 // How long the drop took from the inlet to the tile. The first drop is released after one beat.

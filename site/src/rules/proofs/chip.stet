@@ -18,3 +18,103 @@ spec fn is_under_way(start: Chip, now: Chip) -> Bool {
     every rider in channel.riders { motion.is_fair_move(start, i, rider.drop, rider.at) }
   }
 }
+
+// Whether a drop has entered this channel in this tick. It's then in the way of any other.
+spec fn has_taken_one(start: Chip, channel: Channel) -> Bool {
+  channel.riders.last() is some(last)
+    and last.at <= top_pace
+    and motion.is_due_at(start, channel.from, last.drop)
+}
+
+// Whether the first `done` channels have had their turn to pass a drop on.
+spec fn has_served(start: Chip, now: Chip, done: Int) -> Bool {
+  now.channels.size == start.channels.size and every i, was in start.channels {
+    (was.room() < 0 or now.channels[i].room() >= 0 or has_taken_one(start, now.channels[i]))
+      and if was.has_arrival() {
+        if i < done {
+          is_served(start, now, was)
+        } else {
+          now.channels[i].riders.first() == was.riders.first()
+        }
+      }
+  }
+}
+
+spec fn is_served(start: Chip, now: Chip, was: Channel) -> Bool {
+  first = was.riders.first() else return true
+  if lattice.outlet_at(was.to) is some(outlet) { return now.tile.has_mark(first.drop, outlet) }
+
+  every i, branch in start.channels {
+    if fork.is_strongest(start.channels, was.to, i) and branch.room() >= 0 {
+      now.channels.get(i) is some(entered) and has_taken_one(start, entered)
+    }
+  }
+}
+
+// Just what `Chip.pass_on` does.
+spec fn has_passed_on(was: Chip, now: Chip, index: Int) -> Bool {
+  source = was.channels.get(index) else return false
+  if not source.has_arrival() { return identical(now, was) }
+  if lattice.outlet_at(source.to) is some(outlet) { return has_printed(was, now, index, outlet) }
+
+  next = fork.way_out(was.channels, source.to) else return identical(now, was)
+  if was.channels[next].room() < 0 {
+    identical(now, was)
+  } else {
+    has_handed_over(was, now, index, next)
+  }
+}
+
+spec fn has_printed(was: Chip, now: Chip, index: Int, outlet: Outlet) -> Bool {
+  first = was.channels.get(index)?.riders.first() else return false
+  have_same_oil(was.channels, now.channels)
+    and now.tile.marks
+      == was.tile.marks + [Mark { drop: first.drop, outlet, time: was.now, tick: was.ticks }]
+    and now.channels[index].riders == was.channels[index].riders[1..]
+    and every i, channel in now.channels { i == index or channel == was.channels[i] }
+}
+
+spec fn has_handed_over(was: Chip, now: Chip, index: Int, next: Int) -> Bool {
+  first = was.channels.get(index)?.riders.first() else return false
+  entered = now.channels.get(next)?.riders.last() else return false
+  have_same_oil(was.channels, now.channels)
+    and now.tile == was.tile
+    and entered.drop == first.drop
+    and entered.at <= was.channels[next].pace()
+    and now.channels[index].riders == was.channels[index].riders[1..]
+    and now.channels[next].riders == was.channels[next].riders + [entered]
+    and every i, channel in now.channels { i == index or i == next or channel == was.channels[i] }
+}
+
+proof fn arrival_was_due(start: Chip, now: Chip, index: Int) {
+  require is_under_way(start, now),
+    0 <= index < now.channels.size,
+    now.channels[index].has_arrival()
+  claim motion.is_due_at(start, now.channels[index].to, now.channels[index].riders[0].drop)
+}
+
+proof fn passing_on_is_fair(start: Chip, was: Chip, now: Chip, index: Int) {
+  require is_under_way(start, was), motion.prints_fairly(start, was), has_passed_on(was, now, index)
+  claim is_under_way(start, now), motion.prints_fairly(start, now)
+
+  if was.channels[index].has_arrival() { arrival_was_due(start, was, index) }
+}
+
+proof fn passing_on_serves(start: Chip, was: Chip, now: Chip, index: Int) {
+  require is_under_way(start, was), has_served(start, was, index), has_passed_on(was, now, index)
+  claim has_served(start, now, index + 1)
+
+  if was.channels[index].has_arrival() { arrival_was_due(start, was, index) }
+}
+
+// What `Chip.pump` does to the channels.
+spec fn has_pumped(was: Chip, now: Chip) -> Bool {
+  have_same_oil(was.channels, now.channels) and every i, channel in now.channels {
+    channel == was.channels[i]
+      or (channel.riders.last() is some(entered)
+        and channel.riders == was.channels[i].riders + [entered]
+        and entered.at == 0
+        and entered.drop.number == was.released
+        and fork.is_strongest(was.channels, lattice.inlet, i))
+  }
+}
