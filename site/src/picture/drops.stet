@@ -35,7 +35,8 @@ pub fn afloat(channels: [Channel], courses: [Course]) -> List<Blob> {
   blobs
 }
 
-// The rules keep drops apart along the channels, but they can still touch across a sharp corner.
+// The rules keep drops apart along a channel, but they can still touch across a sharp corner or at
+// a junction.
 fn find_neighbors(edit blobs: List<Blob>) {
   blobs.sort_by(blob => (blob.at.x * 1000).to_int_clamped())
   for i in 0..blobs.size {

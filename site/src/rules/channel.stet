@@ -136,6 +136,7 @@ fn mirrored(rider: Rider) -> Rider { Rider { drop: rider.drop, at: length - ride
 pub fn Channel.carry(edit self, stop: Position) {
   claim identical(self, Channel { ..old self, riders: @riders })
   claim @is_carried_from(old self)
+  claim if @riders.size > 0 { @riders[0].at <= max(stop, (old @riders)[0].at) }
   claim every number: Int { @copies(number) == (old self).copies(number) }
 
   pace = @pace()

@@ -103,6 +103,7 @@ pub fn Chip.drops_afloat(self) -> Int { @channels.sum(channel => channel.riders.
 // out again.
 pub fn Chip.tick(edit self, feed: Feed) {
   claim motion.keeps_none_waiting(old self, self)
+  claim motion.keeps_distance(old self, self)
 
   spec start = self
   @ticks += 1
@@ -112,11 +113,13 @@ pub fn Chip.tick(edit self, feed: Feed) {
     invariant is_under_way(start, self) and motion.prints_fairly(start, self)
     invariant @released == start.released and @tile.marks.starts_with(start.tile.marks)
     invariant has_served(start, self, index)
+    invariant motion.keeps_distance(start, self)
 
     spec was = self
     @pass_on(index, overshoot)
     proof passing_on_is_fair(start, was, self, index)
     proof passing_on_serves(start, was, self, index)
+    proof passing_on_keeps_distance(was, self, index)
   }
 
   @pump(feed)
@@ -133,6 +136,7 @@ fn Chip.carry_drops(edit self) -> List<Size> {
   claim result.size == @channels.size
     and every i, overshoot in result { overshoot <= @channels[i].pace() }
   claim every i, channel in @channels { channel.is_carried_from((old @channels)[i]) }
+  claim motion.keeps_distance(old self, self)
 
   stops = @channels.map(channel => fork.stop_line(@channels, channel))
   overshoots = @channels.map(channel => channel.overshoot())
@@ -180,6 +184,7 @@ fn Chip.pass_on(edit self, index: Size, overshoot: Size) {
 // Releases a drop once `spacing` ticks have passed since the last, as soon as there's room for it.
 fn Chip.pump(edit self, feed: Feed) {
   claim has_pumped(old self, self)
+  claim motion.keeps_distance(old self, self)
   claim identical(@tile, old @tile)
   claim only_the_strongest_gained(old @channels, @channels, lattice.inlet)
 
@@ -207,6 +212,8 @@ fn Chip.settle_flows(edit self) {
   claim every i, channel in @channels {
     channel.stands_as((old @channels)[i]) and channel.width == (old @channels)[i].width
   }
+
+  claim motion.keeps_distance(old self, self)
 
   flows = oil.flows(@channels)
   for index in 0..@channels.size { @channels[index].set_flow(flows[index]) }

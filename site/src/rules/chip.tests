@@ -1,6 +1,7 @@
 import random
-import ./channel { length }
+import ./channel { gap, length }
 import ./lattice { Link }
+import ./layouts { Layout }
 
 fn plan_of(routes: [(Int, Int, Str)]) -> Plan {
   var plan = Plan {}
@@ -146,6 +147,67 @@ test "an edit blots just the drops of what it erases, and moves no other" {
   }
 
   expect blots > 0
+}
+
+// For each peg, and each channel that meets there, how far away its nearest drop is.
+fn Chip.clearances(self) -> List<List<Int>> {
+  var found = List.filled(lattice.peg_count, List<Int>())
+  for channel in @channels {
+    found[channel.from].push(channel.riders.last()?.at else length)
+    found[channel.to].push(length - (channel.riders.first()?.at else 0))
+  }
+
+  found
+}
+
+// The proof of this supposes that oil which runs into a plain peg also runs out. This doesn't.
+test "drops keep their distance across every plain peg, in every layout" {
+  var chip = Chip(each(Layout.all).plan())
+  for _ in 0..1500 {
+    chip.run(1, spacing: 12)
+    expect chip.clearances().all(arms => arms.size != 2 or arms.sum() >= gap)
+  }
+}
+
+test "where the oil turns round or stands still, drops come no nearer across a plain peg" {
+  var rng = random.new(each(1..=3))
+  var plan = tangle(edit rng)
+  var chip = Chip(plan)
+  for _ in 0..60 {
+    for _ in 0..10 { meddle(edit plan, edit rng) }
+    chip.follow(plan)
+    before = chip.clearances()
+    chip.run(20, spacing: 12)
+    for peg, arms in chip.clearances() {
+      if arms.size == 2 and peg != lattice.inlet {
+        expect arms.sum() >= min(gap, before[peg].sum())
+      }
+    }
+  }
+}
+
+// A drop waits only for the branch that it takes. If it waited for the others too, one that's
+// stranded in the mouth of a dead end would shut the junction for good.
+test "drops go past one that's stranded beside a junction, however near it is" {
+  var chip = Chip(even_fork())
+  junction = 90
+  while chip.channels.all(channel => channel.from != junction or channel.riders.is_empty()) {
+    chip.run(1)
+  }
+
+  // The first drop has just entered the upper branch, which is now cut off from its outlet.
+  chip.follow(plan_of([(0, 6, `---------/`), (18, 6, `\\\\--`)]))
+  stranded = chip.places().get(0) else panic("it wasn't erased")
+  chip.run(900)
+  expect chip.places().get(0) == stranded and chip.clearances()[junction].any(far => far < gap / 4)
+  expect chip.tile.marks.count(mark => mark.outlet == :lower) == 26
+}
+
+// README.md gives this as the place where the rule of distance stops.
+test "at a junction, drops in different branches can overlap" {
+  var chip = Chip(Layout.honeycomb.plan())
+  chip.run(2654, spacing: 12)
+  expect chip.clearances()[112].sorted()[..2] == [559, 5526]
 }
 
 test "after every tick, the flows are those for where the drops now are" {

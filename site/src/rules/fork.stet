@@ -35,6 +35,13 @@ fn outdraws(channel: Channel, rival: Channel) -> Bool {
 // How far a channel's first drop may go in this tick. It keeps its distance from the drop that has
 // just gone through the peg ahead, and gives way to one that will merge ahead of it.
 pub fn stop_line(channels: [Channel], channel: Channel) -> Position {
+  claim if channel.riders.first() is some(first)
+      and first.at + channel.pace() >= length - gap
+      and way_out(channels, channel.to) is some(next)
+      and channels[next].riders.last() is some(ahead) {
+    length - result + ahead.at >= gap
+  }
+
   first = channel.riders.first() else return length
   if first.at + channel.pace() < length - gap { return length }
   if channels.any(other => has_right_of_way(other, channel)) { return length - gap }

@@ -71,3 +71,47 @@ pub spec fn has_gone_on(before: Chip, after: Chip, channel: Channel) -> Bool {
     }
   }
 }
+
+// A peg, and the indexes of two channels that meet there.
+pub spec data Joint { peg: Peg, one: Size, other: Size }
+
+// Drops on either side of a plain peg stay `gap` apart, as they do within a link. If erasing a
+// junction's other branches has left two of them nearer than that, they come no nearer.
+pub spec fn keeps_distance(before: Chip, after: Chip) -> Bool {
+  every joint: Joint {
+    every least in 0..=gap {
+      if joint.is_plain(before.channels) and joint.has_space(before.channels, least) {
+        joint.has_space(after.channels, least)
+      }
+    }
+  }
+}
+
+// Whether no other channel meets there, and any oil that carries drops toward the peg in one runs
+// on in the other. That part follows from Kirchhoff's laws, which are only tested.
+pub spec fn Joint.is_plain(self, channels: [Channel]) -> Bool {
+  one = channels.get(@one) else return false
+  other = channels.get(@other) else return false
+  @one != @other
+    and @peg != lattice.inlet
+    and (every i, channel in channels {
+      (channel.from == @peg or channel.to == @peg) == (i == @one or i == @other)
+    })
+    and runs_on(one, @peg, other)
+    and runs_on(other, @peg, one)
+}
+
+spec fn runs_on(inward: Channel, peg: Peg, onward: Channel) -> Bool {
+  if inward.to == peg and inward.pace() > 0 { onward.from == peg and onward.flow > 0 }
+}
+
+// Whether each drop in one channel is at least this far from each in the other, by way of the peg.
+pub spec fn Joint.has_space(self, channels: [Channel], least: Int) -> Bool {
+  one = channels.get(@one) else return false
+  other = channels.get(@other) else return false
+  every ours in one.riders {
+    every theirs in other.riders {
+      one.distance(@peg, ours) + other.distance(@peg, theirs) >= least
+    }
+  }
+}

@@ -118,3 +118,8 @@ spec fn has_pumped(was: Chip, now: Chip) -> Bool {
         and fork.is_strongest(was.channels, lattice.inlet, i))
   }
 }
+
+proof fn passing_on_keeps_distance(was: Chip, now: Chip, index: Int) {
+  require has_passed_on(was, now, index)
+  claim motion.keeps_distance(was, now)
+}
