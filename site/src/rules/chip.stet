@@ -5,6 +5,7 @@ import ./fork
 import ./lattice { Outlet, Peg }
 import ./motion
 import ./oil
+import ./order
 import ./plan { Plan }
 import ./tile { Mark, Tile, beat }
 
@@ -40,7 +41,9 @@ pub type Chip {
 
   // Apart from edits, all that other modules can do to a chip keeps the rules of a tick.
   claim every pub method except [follow] {
-    motion.moves_fairly(old self, self) and motion.prints_fairly(old self, self)
+    motion.moves_fairly(old self, self)
+      and motion.prints_fairly(old self, self)
+      and motion.keeps_distance(old self, self)
   }
 
 // Whether nothing has been lost since the chip was `earlier`. Its marks are all still there, in the
@@ -103,7 +106,7 @@ pub fn Chip.drops_afloat(self) -> Int { @channels.sum(channel => channel.riders.
 // out again.
 pub fn Chip.tick(edit self, feed: Feed) {
   claim motion.keeps_none_waiting(old self, self)
-  claim motion.keeps_distance(old self, self)
+  claim order.is_kept(old self, self) by { order.follows_from_fair_moves(old self, self) }
 
   spec start = self
   @ticks += 1

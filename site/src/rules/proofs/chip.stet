@@ -123,3 +123,30 @@ proof fn passing_on_keeps_distance(was: Chip, now: Chip, index: Int) {
   require has_passed_on(was, now, index)
   claim motion.keeps_distance(was, now)
 }
+
+// The count of each drop, in a form that's easier to use.
+pub proof fn is_in_one_place(chip: Chip, i: Int, k: Int) {
+  require 0 <= i < chip.channels.size, 0 <= k < chip.channels[i].riders.size
+
+  spec drop = chip.channels[i].riders[k].drop
+  claim drop.number < chip.released
+  claim every j, other in chip.channels {
+    if other.holds(drop) { j == i }
+  }
+
+  claim every l, rider in chip.channels[i].riders {
+    if rider.drop == drop { l == k }
+  }
+
+  number = drop.number
+  riders = chip.channels[i].riders
+  sum_without(chip.channels, i, channel => channel.copies(number))
+  prove riders.without(k).count(rider => rider.drop.number == number)
+    == chip.channels[i].copies(number) - 1
+  prove afloat(chip.channels.without(i), number) >= 0
+  prove chip.tile.copies(number) >= 0
+  prove afloat(chip.channels, number) >= 1
+  prove afloat(chip.channels.without(i), number) == 0
+  prove every other in chip.channels.without(i) { other.copies(number) == 0 }
+  prove every rider in riders.without(k) { rider.drop.number != number }
+}
