@@ -37,6 +37,9 @@ pub type Chip {
   claim every i, one in @channels {
     every j, other in @channels { i == j or one.link() != other.link() }
   }
+  // The tile's clock keeps in step with the pump, and never goes back.
+  claim @released * beat <= @now <= (@released + 1) * beat
+  claim every method { @now >= old @now }
   claim every method { @carries_on_from(old self) }
 
   // Apart from edits, all that other modules can do to a chip keeps the rules of a tick.
@@ -108,13 +111,17 @@ pub fn Chip.tick(edit self, feed: Feed) {
   claim motion.keeps_none_waiting(old self, self)
   claim order.is_kept(old self, self) by { order.follows_from_fair_moves(old self, self) }
 
+  // Drops are released one at a time, and never sooner than the spacing says.
+  claim has_kept_the_spacing(old self, self, feed)
+
   spec start = self
   @ticks += 1
   loads = @loads()
   overshoots = @carry_drops()
   for index, overshoot in overshoots {
     invariant is_under_way(start, self) and motion.prints_fairly(start, self)
-    invariant @released == start.released and @tile.marks.starts_with(start.tile.marks)
+    invariant @released == start.released and @wait == start.wait and @now == start.now
+    invariant @tile.marks.starts_with(start.tile.marks)
     invariant has_served(start, self, index)
     invariant motion.keeps_distance(start, self)
 
@@ -127,6 +134,11 @@ pub fn Chip.tick(edit self, feed: Feed) {
 
   @pump(feed)
   if @loads() != loads { @settle_flows() }
+}
+
+spec fn has_kept_the_spacing(before: Chip, after: Chip, feed: Feed) -> Bool {
+  if after.released == before.released { return after.wait <= before.wait + 1 }
+  after.released == before.released + 1 and before.wait + 1 >= feed.spacing and after.wait == 0
 }
 
 // How many drops each channel holds.
@@ -152,7 +164,7 @@ fn Chip.carry_drops(edit self) -> List<Size> {
 fn Chip.pass_on(edit self, index: Size, overshoot: Size) {
   proved require index < @channels.size and overshoot <= @channels[index].pace()
   claim has_passed_on(old self, self, index)
-  claim @released == old @released
+  claim identical(self, Chip { ..old self, channels: @channels, tile: @tile })
   claim only_the_strongest_gained(old @channels, @channels, (old @channels)[index].to)
 
   // A drop that can go on does so.
@@ -186,7 +198,7 @@ fn Chip.pass_on(edit self, index: Size, overshoot: Size) {
 
 // Releases a drop once `spacing` ticks have passed since the last, as soon as there's room for it.
 fn Chip.pump(edit self, feed: Feed) {
-  claim has_pumped(old self, self)
+  claim has_pumped(old self, self) and has_kept_the_spacing(old self, self, feed)
   claim motion.keeps_distance(old self, self)
   claim identical(@tile, old @tile)
   claim only_the_strongest_gained(old @channels, @channels, lattice.inlet)

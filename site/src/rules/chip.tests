@@ -28,6 +28,15 @@ test "a straight channel prints the drops in order, a beat apart, with the glaze
   expect chip.tile.marks.all(mark => mark.outlet == :middle and mark.journey() == 257 * beat / 30)
 }
 
+test "at every spacing, the pump releases each drop on time" {
+  spacing: Spacing = each(12..=72)
+  var chip = Chip(straight())
+  for tick in 1..=4 * spacing {
+    chip.run(1, spacing: spacing)
+    expect chip.released == tick / spacing and chip.now == tick * beat / spacing
+  }
+}
+
 test "each drop turns the next one away from the branch that it took" {
   var chip = Chip(even_fork())
   chip.run(900, spacing: 50)
@@ -62,6 +71,7 @@ test "erasing a channel blots its drops on the tile, and leaves the others afloa
   chip.run(100)
   chip.follow(plan_of([(0, 6, `---`)]))
   expect chip.tile.marks.map(mark => (Int(mark.drop.number), mark.outlet)) == [(0, none)]
+  expect chip.tile.marks.all(mark => mark.tick == 100 and mark.time == 100 * beat / 30)
   expect chip.drops_afloat() == 2
 }
 

@@ -66,6 +66,7 @@ test "starting over cleans the tile, and Undo brings back the old channels" {
   var experiment = steady_ladder()
   experiment.start_over(Layout.ring.plan(), 40, 5)
   expect experiment.chip.released == 5 and experiment.chip.tile.marks.is_empty()
+  expect experiment.feed == Feed { spacing: 40, glazes: 3 }
 
   experiment.undo()
   expect experiment.plan == Layout.ladder.plan()
