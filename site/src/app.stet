@@ -47,7 +47,7 @@ task play {
 
 view Page() {
   // After the opening one, only the layouts' buttons and Surprise start a new chip and tile.
-  claim never uses Chip.new except [controls.Layouts, studio.invent, studio.opening]
+  claim never uses Chip.new except [controls.Layouts, hand.invent, studio.opening]
 
   <main class="dark" on.keydown={help.hear(event)}>
     <header>

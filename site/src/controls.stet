@@ -10,14 +10,11 @@ import ./tools { Tool }
 pub view Layouts() {
   <div class="segmented" role="group" aria-label="Layouts">
     for layout in Layout.all {
-      <button
-        aria-pressed={studio.experiment.plan == layout.plan()}
-        on.click={studio.load(layout.plan(), layout.spacing)}
-      >
+      <button aria-pressed={studio.experiment.plan == layout.plan()} on.click={hand.choose(layout)}>
         {layout.title}
       </button>
     }
-    <button on.click={studio.invent()}><Icon name={icons.dices}/>"Surprise"</button>
+    <button on.click={hand.invent()}><Icon name={icons.dices}/>"Surprise"</button>
   </div>
 }
 
@@ -41,7 +38,7 @@ pub view Tools() {
       aria-label="Undo"
       data-tip="Undo"
       disabled={not studio.experiment.can_undo()}
-      on.click={studio.undo()}
+      on.click={hand.undo()}
     >
       <Icon name={icons.undo_2}/>
     </button>
@@ -50,7 +47,7 @@ pub view Tools() {
       aria-label="Redo"
       data-tip="Redo"
       disabled={not studio.experiment.can_redo()}
-      on.click={studio.redo()}
+      on.click={hand.redo()}
     >
       <Icon name={icons.redo_2}/>
     </button>

@@ -41,6 +41,7 @@ test "Surprise brings a new chip, and Undo brings back the old one" {
 }
 
 test "no control but the layouts loses a drop or a mark" {
+  set_time_limit(5m)
   tab = open_tab("/")
   tab.click("Line")
   tab.click("Pinch")

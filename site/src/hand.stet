@@ -3,6 +3,7 @@ import shading { Vec2, vec2 }
 import ./picture/cursor { Cursor }
 import ./picture/sheet { row_height }
 import ./picture/stage { Stage, place_of, plate }
+import ./rules/layouts { Layout }
 import ./studio
 import ./tools { Gesture, Tool }
 
@@ -63,6 +64,27 @@ pub fn lift(event: PointerEvent) {
 pub fn let_go() {
   (@pressed_by, @holds_tile) = (none, false)
   if @gesture.take() is some(stroke) { studio.finish_stroke(stroke.before) }
+}
+
+// Each of these ends the stroke first, since one that went on would put its own plan back.
+pub fn choose(layout: Layout) {
+  let_go()
+  studio.load(layout.plan(), layout.spacing)
+}
+
+pub fn invent() {
+  let_go()
+  studio.invent()
+}
+
+pub fn undo() {
+  let_go()
+  studio.undo()
+}
+
+pub fn redo() {
+  let_go()
+  studio.redo()
 }
 
 pub fn turn_wheel(event: PointerEvent) {

@@ -1,5 +1,5 @@
 import test_tabs { BrowserTab, css, open_tab }
-import ./looking { grid }
+import ./looking { grid, point_at }
 
 with test_tabs
 
@@ -33,6 +33,25 @@ test "a stroke that's interrupted can still be undone" {
 
   tab.click("Undo")
   expect tab.is_visible("Watching for a repeat…")
+}
+
+// A stroke that went on would put its own plan back, and blot the drops of the chip that was
+// chosen.
+test "a button that changes the channels ends a stroke that's under way" {
+  set_time_limit(5m)
+  button = each("Line", "Surprise", "Undo", "Redo")
+  tab = open_tab("/")
+  tab.click("Ladder")
+  tab.click("Loop")
+  tab.click("Undo")
+  point_at(tab, grid(0, 0))
+  tab.pointer_down()
+  tab.press_in(button, "enter")
+  chosen = tab.texts(css("header [aria-pressed=true], .reading"))
+
+  point_at(tab, grid(4, 0))
+  tab.pointer_up()
+  expect tab.texts(css("header [aria-pressed=true], .reading")) == chosen
 }
 
 // A test's tab can turn the wheel only over the canvas's middle, which is on the plate.

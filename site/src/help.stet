@@ -31,17 +31,13 @@ pub fn open() { @is_open = true }
 
 pub fn hear(key: KeyEvent) {
   action = @listener.press(key, commands) else return
-
-  // A stroke that went on after Undo or Surprise would put its own plan back.
-  if action is :undo | :redo | :surprise { hand.let_go() }
-
   match action {
     :pick_up(tool) => hand.pick_up(tool)
     :run_at(speed) => studio.set_speed(speed)
     :pause => studio.toggle_pause()
-    :undo => studio.undo()
-    :redo => studio.redo()
-    :surprise => studio.invent()
+    :undo => hand.undo()
+    :redo => hand.redo()
+    :surprise => hand.invent()
     :sound => chimes.toggle()
     :explain => open()
   }
