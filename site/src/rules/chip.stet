@@ -120,8 +120,6 @@ pub fn Chip.tick(edit self, feed: Feed) {
   overshoots = @carry_drops()
   for index, overshoot in overshoots {
     invariant is_under_way(start, self) and motion.prints_fairly(start, self)
-    invariant @released == start.released and @wait == start.wait and @now == start.now
-    invariant @tile.marks.starts_with(start.tile.marks)
     invariant has_served(start, self, index)
     invariant motion.keeps_distance(start, self)
 
@@ -250,8 +248,6 @@ fn Chip.resize_or_erase(edit self, plan: Plan) {
 
   spec start = self
   for index in reverse 0..@channels.size {
-    invariant @released == start.released and @tile.marks.starts_with(start.tile.marks)
-    invariant index <= @channels.size
     invariant every i in 0..index { @channels[i] == start.channels[i] }
     invariant every i in index..@channels.size {
       plan.widths.get(@channels[i].link()) == @channels[i].width
@@ -261,6 +257,7 @@ fn Chip.resize_or_erase(edit self, plan: Plan) {
       @has_kept_or_blotted(start.channels[i], plan)
     }
 
+    // Nothing has been printed but the drops of channels that were erased.
     invariant every i in start.tile.marks.size..@tile.marks.size {
       is_fair_blot(@tile.marks[i], start.channels, plan)
     }
@@ -297,9 +294,6 @@ fn Chip.add_missing(edit self, plan: Plan) {
   for link, width in plan.widths {
     invariant @channels.starts_with(old @channels)
     invariant every i in old @channels.size..@channels.size { not _rest.has(@channels[i].link()) }
-    invariant every done, _ in plan.widths {
-      _rest.has(done) or any channel in @channels { channel.link() == done }
-    }
 
     if not present.has(link) { @channels.push(Channel(link, width)) }
   }

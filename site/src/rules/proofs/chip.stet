@@ -138,15 +138,6 @@ pub proof fn is_in_one_place(chip: Chip, i: Int, k: Int) {
     if rider.drop == drop { l == k }
   }
 
-  number = drop.number
-  riders = chip.channels[i].riders
-  sum_without(chip.channels, i, channel => channel.copies(number))
-  prove riders.without(k).count(rider => rider.drop.number == number)
-    == chip.channels[i].copies(number) - 1
-  prove afloat(chip.channels.without(i), number) >= 0
-  prove chip.tile.copies(number) >= 0
-  prove afloat(chip.channels, number) >= 1
-  prove afloat(chip.channels.without(i), number) == 0
-  prove every other in chip.channels.without(i) { other.copies(number) == 0 }
-  prove every rider in riders.without(k) { rider.drop.number != number }
+  // This channel has the drop's only copy, since the others can't have fewer than none.
+  prove afloat(chip.channels.without(i), drop.number) >= 0
 }

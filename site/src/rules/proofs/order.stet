@@ -42,9 +42,6 @@ proof fn on_route(before: Chip, after: Chip, route: [Size], rear: Drop, front: D
   } by {
     takes_a_short_step(before, after, route, p, was, q, now)
   }
-
-  prove every channel in before.channels { is_spaced(channel) } by { riders_are_spaced(channel) }
-  prove every channel in after.channels { is_spaced(channel) } by { riders_are_spaced(channel) }
 }
 
 // From a position in link `p` of a route, to one in link `q`.
@@ -76,13 +73,3 @@ proof fn takes_a_short_step(
     chip.is_in_one_place(before, route[p], k)
   }
 }
-
-spec fn is_spaced(channel: Channel) -> Bool {
-  every k, one in channel.riders {
-    every l, other in channel.riders {
-      if k < l { other.at + gap <= one.at }
-    }
-  }
-}
-
-proof fn riders_are_spaced(channel: Channel) { claim is_spaced(channel) }
