@@ -40,6 +40,7 @@ pub type Chip {
   // The tile's clock keeps in step with the pump, and never goes back.
   claim @released * beat <= @now <= (@released + 1) * beat
   claim every method { @now >= old @now }
+
   claim every method { @carries_on_from(old self) }
 
   // Apart from edits, all that other modules can do to a chip keeps the rules of a tick.
@@ -69,10 +70,10 @@ pub spec fn Chip.matches(self, plan: Plan) -> Bool {
 }
 
 // Whether the chip has only been edited to fit a plan since it was `earlier`. The drops in each
-// channel that's gone are blotted, nothing else is printed, and the others are just where they
-// were.
+// channel that's gone are blotted, nothing else is printed, and the other drops and the pump are
+// just as they were.
 pub spec fn Chip.is_edit_of(self, earlier: Chip, plan: Plan) -> Bool {
-  @released == earlier.released
+  (@released, @wait) == (earlier.released, earlier.wait)
     and (every was in earlier.channels { @has_kept_or_blotted(was, plan) })
     and every i in earlier.tile.marks.size..@tile.marks.size {
       is_fair_blot(@tile.marks[i], earlier.channels, plan)
@@ -272,7 +273,7 @@ fn Chip.resize_or_erase(edit self, plan: Plan) {
 
 fn Chip.blot(edit self, index: Size) {
   spec gone = (old @channels)[index]
-  claim @released == old @released
+  claim identical(self, Chip { ..old self, channels: @channels, tile: @tile })
   claim @channels == (old @channels)[..index] + (old @channels)[index + 1..]
   claim every rider in gone.riders { @tile.has_mark(rider.drop, none) }
   claim every i in old @tile.marks.size..@tile.marks.size {
