@@ -2,6 +2,7 @@ import random
 import ./channel { gap, length }
 import ./lattice { Link }
 import ./layouts { Layout }
+import ./surprise
 
 fn plan_of(routes: [(Int, Int, Str)]) -> Plan {
   var plan = Plan {}
@@ -240,4 +241,11 @@ test "a tangle never locks up, however close the drops are" {
     chip.run(400, spacing: 12)
     expect chip.released > released and chip.tile.marks.size > printed
   }
+}
+
+// In this chip, a branch from below joins one from above that's always full.
+test "a drop that has to join an endless queue still gets to the tile" {
+  var chip = Chip(surprise.plan(15))
+  chip.run(6000, spacing: 12)
+  expect chip.tile.marks.count(mark => mark.drop.number < 200) == 200
 }
