@@ -217,8 +217,8 @@ test "drops go past one that's stranded beside a junction, however near it is" {
 // README.md gives this as the place where the rule of distance stops.
 test "at a junction, drops in different branches can overlap" {
   var chip = Chip(Layout.honeycomb.plan())
-  chip.run(2654, spacing: 12)
-  expect chip.clearances()[112].sorted()[..2] == [559, 5526]
+  chip.run(1988, spacing: 12)
+  expect chip.clearances()[82].sorted()[..2] == [107, 3944]
 }
 
 test "after every tick, the flows are those for where the drops now are" {

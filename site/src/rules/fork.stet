@@ -53,10 +53,11 @@ pub fn stop_line(channels: [Channel], channel: Channel) -> Position {
 // A drop that would take longer than this many ticks to cross a junction isn't waited for.
 const patience = 200
 
-// Of two drops that are bound for one peg, the nearer goes first, or else the one from higher up.
+// Of two drops that are bound for one peg, the nearer goes first, or else the older. Queues meet in
+// a dead heat every time, so a tie that went by the branch would shut the other one out.
 fn has_right_of_way(other: Channel, channel: Channel) -> Bool {
   if other.to != channel.to or other.pace() * patience < gap { return false }
   theirs = other.riders.first() else return false
   ours = channel.riders.first() else return false
-  theirs.at > ours.at or (theirs.at == ours.at and other.from < channel.from)
+  theirs.at > ours.at or (theirs.at == ours.at and theirs.drop.number < ours.drop.number)
 }

@@ -9,11 +9,11 @@ const right = 84
 const down_left = 96
 const down_right = 97
 
-fn running(from: Peg, to: Peg, flow: Flow, drop_at: Position? = none) -> Channel {
+fn running(from: Peg, to: Peg, flow: Flow, drop_at: Position? = none, number: Size = 0) -> Channel {
   var channel = Channel(Link { first: min(from, to), second: max(from, to) }, :plain)
   channel.set_flow(if from < to { flow } else { -flow })
   if drop_at is some(at) and channel.room() >= 0 {
-    channel.admit(Drop { number: 0, glaze: :jade }, at)
+    channel.admit(Drop { number, glaze: :jade }, at)
   }
 
   channel
@@ -50,13 +50,14 @@ test "of two drops that are about to merge, the nearer goes first" {
   expect stop_line(channels, far) == length - gap
 }
 
-test "in a dead heat, the drop from higher up goes first" {
-  (upper, lower) = (
-    running(up_left, hub, 200_000, drop_at: 57_000),
-    running(down_left, hub, 200_000, drop_at: 57_000),
+test "in a dead heat, the older drop goes first, whichever branch it's in" {
+  (first_from, second_from) = each((up_left, down_left), (down_left, up_left))
+  (older, younger) = (
+    running(first_from, hub, 200_000, drop_at: 57_000, number: 3),
+    running(second_from, hub, 200_000, drop_at: 57_000, number: 4),
   )
-  expect stop_line([lower, upper], upper) == length
-  expect stop_line([lower, upper], lower) == length - gap
+  expect stop_line([younger, older], older) == length
+  expect stop_line([younger, older], younger) == length - gap
 }
 
 test "a drop that has all but stopped holds nobody up" {
