@@ -107,3 +107,32 @@ test "every way back from the outlets to a peg climbs by the same pressure" (see
 
   expect known.has(lattice.inlet)
 }
+
+// A straight channel with a loop on each side, where each is the other's mirror image. There are
+// `in_each_loop` drops in each loop, and `between` in the straight run that they bypass.
+fn mirrored_loops(height: Int, top: Int, in_each_loop: Int, between: Int) -> List<Channel> {
+  var plan = Plan {}
+  plan.trace(0, 6, `-------------`)
+  plan.trace(4, 6, `/`.repeat(height) + `-`.repeat(top) + `\`.repeat(height))
+  plan.trace(4, 6, `\`.repeat(height) + `-`.repeat(top) + `/`.repeat(height))
+
+  var channels = channels_of(plan)
+  loop_size = 2 * height + top
+  fill(edit channels[2..2 + height + top], between)
+  fill(edit channels[13..13 + loop_size], in_each_loop)
+  fill(edit channels[13 + loop_size..], in_each_loop)
+  channels
+}
+
+fn fill(edit channels: [Channel], drops: Int) {
+  for number in 0..drops {
+    edit next = channels[number % channels.size]
+    if next.room() >= 0 { next.admit(Drop { number, glaze: :jade }, channel.length) }
+  }
+}
+
+// Each loop's true flow is 177,187.5, which is just where rounding could go either way.
+test "two loops that are alike tie, even when their flow ends in a half" {
+  found = flows(mirrored_loops(4, 2, 6, 11))
+  expect -found[13] == found[23] > found[2]
+}
