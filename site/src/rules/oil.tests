@@ -136,3 +136,14 @@ test "two loops that are alike tie, even when their flow ends in a half" {
   found = flows(mirrored_loops(4, 2, 6, 11))
   expect -found[13] == found[23] > found[2]
 }
+
+test "in a chip that's its own mirror image, each link has just the flow of its twin" {
+  (height, top) = (each(1..=6), each(0..=4))
+  loop_size = 2 * height + top
+  for in_each_loop in 0..=2 * loop_size {
+    for between in 0..=3 * (height + top) {
+      found = flows(mirrored_loops(height, top, in_each_loop, between)).map(flow => flow.abs())
+      expect found[13..13 + loop_size] == found[13 + loop_size..]
+    }
+  }
+}
