@@ -19,9 +19,13 @@ pub fn flows(channels: [Channel]) -> List<Int> {
 
   channels.map(channel => {
     flow = (pressures[channel.from] - pressures[channel.to]) / channel.resistance()
-    flow.round().to_int_clamped(-pump_flow, pump_flow)
+    (flow * hair_over_one).round().to_int_clamped(-pump_flow, pump_flow)
   })
 }
+
+// A flow often ends in exactly a half, where the errors of floating point would round two equal
+// branches apart, and so settle their tie. This tips every such flow the same way.
+const hair_over_one = 1.0 + 1.234_567e-9
 
 // Each peg has a conductance to the `reach` pegs after it, and a `drain`, which is its conductance
 // straight to the outlets. `supply` is the oil that's pumped in at it.
