@@ -1,5 +1,6 @@
 import ../rules/chip { Feed }
 import ../rules/plan { Plan }
+import ../rules/surprise
 
 const slab = Rect { top_left: Vec2.zero(), size: vec2(8.2, 12) }
 
@@ -27,4 +28,19 @@ test "the drops from an erased channel are blots on the bottom border" {
   chip.follow(Plan {})
   blots = printed(Sheet(slab, chip, 20, 0), chip).filter(stroke => stroke.head.y > 11.5)
   expect blots.size == afloat > 0
+}
+
+test "blots show even if the pump is stopped just as a row begins" {
+  var chip = straight_run()
+  afloat = chip.drops_afloat()
+  chip.follow(Plan {})
+  blots = printed(Sheet(slab, chip, 30, 0), chip).filter(stroke => stroke.head.y > 11.5)
+  expect chip.now == 30 * beat and blots.size == afloat
+}
+
+test "beads that arrive while the pump is held up don't cover each other" {
+  var chip = Chip(surprise.plan(10))
+  for _ in 0..4000 { chip.tick(Feed { spacing: 12, glazes: 3 }) }
+  heads = printed(Sheet(slab, chip, 24, 0), chip).map(stroke => stroke.head)
+  expect heads.count(head => heads.count(other => other == head) > 1) == 0
 }
