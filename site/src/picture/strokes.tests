@@ -1,6 +1,7 @@
 import ../rules/chip { Feed }
 import ../rules/plan { Plan }
 import ../rules/surprise
+import ./sheet { RowBeats }
 
 const slab = Rect { top_left: Vec2.zero(), size: vec2(8.2, 12) }
 
@@ -43,4 +44,42 @@ test "beads that arrive while the pump is held up don't cover each other" {
   for _ in 0..4000 { chip.tick(Feed { spacing: 12, glazes: 3 }) }
   heads = printed(Sheet(slab, chip, 24, 0), chip).map(stroke => stroke.head)
   expect heads.count(head => heads.count(other => other == head) > 1) == 0
+}
+
+// How many beads are wholly in their band, with a part that no later bead covers. A tail that has
+// wrapped has its head before the start of the row, and isn't one.
+fn beads_in_sight(sheet: Sheet, strokes: [Stroke]) -> Int {
+  var count = 0
+  for band in sheet.bands {
+    heads = strokes
+      .filter(stroke => stroke.clip == band.area)
+      .map(stroke => stroke.head - band.area.top_left)
+      .filter(head => head.x > sheet.beat_width() * 0.499 and head.y < band.area.size.y - 0.15)
+    for i, head in heads {
+      if heads[i + 1..].all(later => (later - head).length() > sheet.beat_width() / 6) {
+        count += 1
+      }
+    }
+  }
+
+  count
+}
+
+// Seven rows fit in any band, so nothing has scrolled away.
+test "whenever a chip is wiped out, all its drops can be seen on the tile" (
+  seed: u32,
+  row_beats: RowBeats,
+  into_row: u8,
+) {
+  set_time_limit(2m)
+  feed = Feed { spacing: 12 + seed % 20, glazes: 3 }
+  var chip = Chip(surprise.plan(seed))
+  while chip.now < 7 * row_beats * beat + into_row { chip.tick(feed) }
+  chip.follow(Plan {})
+  for _ in 0..60 { chip.tick(feed) }
+
+  sheet = Sheet(slab, chip, row_beats, 0)
+  strokes = printed(sheet, chip)
+  blots = strokes.count(stroke => stroke.clip == slab)
+  expect beads_in_sight(sheet, strokes) + blots == chip.released
 }
