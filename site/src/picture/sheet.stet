@@ -37,10 +37,10 @@ pub type Sheet {
 
 // `rows_back` is how far the viewer has scrolled into the past.
 pub fn Sheet.new(tile: Rect, chip: Chip, row_beats: RowBeats, rows_back: F64) -> Sheet {
-  // The rows move up during the first beat of a new one.
+  // The rows move up during the last beat of a row, so the next is in view before it has any marks.
   row_time = row_beats * beat
-  moved = smoothstep(0, beat, F32(chip.now % row_time))
-  latest_row = F64(chip.now / row_time) - 1.0 + F64(moved)
+  moved = smoothstep(beat, 0, F32(row_time - chip.now % row_time))
+  latest_row = F64(chip.now / row_time) + F64(moved)
   var sheet = Sheet {
     tile,
     row_beats,
