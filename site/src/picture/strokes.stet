@@ -14,6 +14,9 @@ import ./stage { Stage }
 // A bead runs out of glaze after this long.
 const longest_tail = 7 * beat
 
+// A bead is at least this far on from the one before, so that some of each shows.
+const least_step = beat / 5
+
 // `head` is the middle of the bead, and `clip` is the part of the tile that it may show in.
 pub data Stroke { head: Vec2, radii: Vec2, tail: F32, color: Rgb, clip: Rect }
 
@@ -21,14 +24,23 @@ pub fn printed(sheet: Sheet, chip: Chip) -> List<Stroke> {
   marks = sheet.visible(chip.tile.marks)
   var strokes = List<Stroke>()
   for band in sheet.bands {
-    in_band = marks.filter(mark => mark.outlet == band.outlet)
+    in_band = spread_out(marks.filter(mark => mark.outlet == band.outlet))
     for i, mark in in_band {
-      until = in_band.get(i + 1)?.time else chip.now
+      until = in_band.get(i + 1)?.time else max(chip.now, mark.time)
       if sheet.flight_of(mark) >= 1 { strokes.append(strokes_for(mark, until, sheet, band)) }
     }
   }
 
   strokes + marks.filter(mark => mark.outlet is none).map(mark => blot(mark, sheet))
+}
+
+// The tile's clock stops while a queue holds up the pump, so marks can have the very same time.
+fn spread_out(take marks: List<Mark>) -> List<Mark> {
+  for i in 1..marks.size {
+    marks[i].time = max(marks[i].time, marks[i - 1].time + least_step)
+  }
+
+  marks
 }
 
 // A tail that runs off the end of a row goes on at the start of the next.
