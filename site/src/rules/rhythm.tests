@@ -46,3 +46,15 @@ test "neither a slow drift nor noise is a repeat" {
 test "marks from before a change aren't read" {
   expect find(printed(200, _ => :middle, _ => 900), 190) == :too_soon
 }
+
+test "a long repeat isn't mistaken for the steady stretch within it" {
+  expect find(printed(445, _ => :middle, n => if n % 50 == 0 { 1000 } else { 900 }), 0)
+    == :repeats(50)
+}
+
+test "drops that take a very long way round are still part of the repeat" {
+  delay = each(80, 130) * beat
+  var tile = printed(800, _ => :middle, n => if n % 7 == 0 { delay } else { beat })
+  tile.marks.truncate(500)
+  expect find(tile, 0) == :repeats(7)
+}
