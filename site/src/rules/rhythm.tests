@@ -58,3 +58,23 @@ test "drops that take a very long way round are still part of the repeat" {
   tile.marks.truncate(500)
   expect find(tile, 0) == :repeats(7)
 }
+
+type Period = Int where 1 <= it <= longest_repeat
+type Detour = Int where 0 <= it <= 170
+
+// Just one drop in each turn goes to the upper outlet, so no shorter turn fits. Each drop of the
+// turn may take a detour of many beats.
+test "any repeat is named the same all the way through its turn" (
+  period: Period,
+  detour: Detour,
+  takes_detour: List<Bool>,
+) {
+  tile = printed(
+    800,
+    n => if n % period == 0 { :upper } else { :middle },
+    n => if takes_detour.get(n % period) == true { 900 + detour * beat } else { 900 },
+  )
+  for count in 500..500 + period {
+    expect find(Tile { marks: tile.marks[..count] }, 0) == :repeats(period)
+  }
+}
