@@ -12,35 +12,42 @@ const least_evidence = 36
 // Two journeys that differ by less than this look the same on the tile.
 const tolerance = beat / 8
 
+// This many of the latest marks are read. Half are enough to show the longest repeat, and the rest
+// allow for drops that take a long way round.
+const window = 6 * longest_repeat
+
 // Only the drops from number `since` on are read, so that a pattern from before a change doesn't
 // count.
 pub fn find(tile: Tile, since: Int) -> Rhythm {
-  arrivals = latest_arrivals(tile, since)
-  for period in 1..=longest_repeat {
-    if repeats_every(arrivals, period) { return :repeats(period) }
+  recent = tile.marks[max(tile.marks.size - window, 0)..].filter(mark => mark.drop.number >= since)
+  arrivals = longest_run(recent.sorted_by(mark => mark.drop.number))
+  periods = List
+    .filled_by(longest_repeat, k => k + 1)
+    .filter(period => repeats_every(arrivals, period, max(2 * period, least_evidence)))
+  if periods.last() is some(longest) {
+    // A short repeat has to last for a whole turn of the longest, or it's only a stretch of that.
+    shortest = periods.first_where(period => repeats_every(arrivals, period, longest))
+    return :repeats(shortest else longest)
   }
 
-  if arrivals.size < 3 * longest_repeat { :too_soon } else { :disorder }
+  if arrivals.size < 3 * longest_repeat and recent.size < window { :too_soon } else { :disorder }
 }
 
-// The latest marks, in the order of their drops' release. A drop can be overtaken by way of another
-// branch, so these stop short of the first that's still on its way.
-fn latest_arrivals(tile: Tile, since: Int) -> List<Mark> {
-  recent = tile.marks[max(tile.marks.size - 6 * longest_repeat, 0)..]
-  var arrivals =
-    recent.filter(mark => mark.drop.number >= since).sorted_by(mark => mark.drop.number)
-  for i in max(arrivals.size - longest_repeat, 1)..arrivals.size {
-    if arrivals[i].drop.number != arrivals[i - 1].drop.number + 1 {
-      arrivals.truncate(i)
-      break
-    }
+// The longest run of marks with no drop missing. A drop can be overtaken by way of another branch,
+// so some may still be on their way.
+fn longest_run(marks: [Mark]) -> List<Mark> {
+  var start = 0, longest = marks[..0]
+  for i in 0..marks.size {
+    if i > 0 and marks[i].drop.number != marks[i - 1].drop.number + 1 { start = i }
+    if i + 1 - start >= longest.size { longest = marks[start..i + 1] }
   }
 
-  arrivals
+  longest
 }
 
-fn repeats_every(arrivals: [Mark], period: Int) -> Bool {
-  start = arrivals.size - max(2 * period, least_evidence) - period
+// Whether the last `count` arrivals all repeat the turn before them.
+fn repeats_every(arrivals: [Mark], period: Int, count: Int) -> Bool {
+  start = arrivals.size - count - period
   if start < 0 { return false }
 
   // Comparing each mark with the first turn, and not the turn before, catches a slow drift.
