@@ -35,3 +35,12 @@ test "the help explains the world, and closes again" {
   tab.click("Close")
   expect tab.count(css("dialog")) == 0
 }
+
+test "holding down S invents one chip, so one Undo brings the drawing back" {
+  tab = open_tab("/")
+  tab.key_down("s")
+  for _ in 0..2 { tab.key_repeat("s") }
+  tab.key_up("s")
+  tab.click("Undo")
+  expect tab.attribute("Delta", "aria-pressed") == "true"
+}
