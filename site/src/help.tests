@@ -44,3 +44,25 @@ test "holding down S invents one chip, so one Undo brings the drawing back" {
   tab.click("Undo")
   expect tab.attribute("Delta", "aria-pressed") == "true"
 }
+
+test "holding a key down does no more than pressing it, apart from Undo and Redo" {
+  set_time_limit(2m)
+  key = each(
+    commands.filter(command => command.id is not :undo | :redo).map(command => command.keys)
+  )
+  tab = open_tab("/")
+  tab.key_down(key)
+  (screen, pressed) = (tab.screen(), tab.texts(css("[aria-pressed=true]")))
+  tab.key_repeat(key)
+  expect (tab.screen(), tab.texts(css("[aria-pressed=true]"))) == (screen, pressed)
+}
+
+test "holding down Undo goes on taking steps back" {
+  tab = open_tab("/")
+  tab.click("Ladder")
+  tab.click("Loop")
+  tab.key_down("ctrl")
+  tab.key_down("z")
+  tab.key_repeat("z")
+  expect tab.attribute("Delta", "aria-pressed") == "true"
+}
