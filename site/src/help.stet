@@ -29,8 +29,11 @@ var is_open = false
 
 pub fn open() { @is_open = true }
 
+// A key that's held acts once, or Surprise would soon push a drawing out of Undo's reach.
 pub fn hear(key: KeyEvent) {
   action = @listener.press(key, commands) else return
+  if key.repeat and action is not :undo | :redo { return }
+
   match action {
     :pick_up(tool) => hand.pick_up(tool)
     :run_at(speed) => studio.set_speed(speed)
