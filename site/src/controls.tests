@@ -1,5 +1,5 @@
 import test_tabs { BrowserTab, css, open_tab }
-import ./looking { grid, open_page, stroke, wait_unseen }
+import ./looking { grid, open_page, point_at, stroke, wait_unseen }
 
 with test_tabs
 
@@ -132,4 +132,15 @@ test "the page fits a phone, and leaves most of it to the picture" {
   expect tab.bounding_boxes(css("footer button"))
     .all(box => box.x >= 0.0 and box.x + box.width <= 390.0)
   expect tab.bounding_box(css("canvas")).height > 450.0
+}
+
+test "on a tablet, the plate stays put while a stroke changes the reading" {
+  tab = open_tab("/")
+  tab.resize(834, 1100)
+  tab.click("Erase")
+  before = tab.bounding_box(css("canvas"))
+  point_at(tab, grid(3, 6))
+  tab.pointer_down()
+  expect verdict(tab) == ["No way to an outlet"]
+  expect tab.bounding_box(css("canvas")) == before
 }
