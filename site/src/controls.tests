@@ -144,3 +144,20 @@ test "on a tablet, the plate stays put while a stroke changes the reading" {
   expect verdict(tab) == ["No way to an outlet"]
   expect tab.bounding_box(css("canvas")) == before
 }
+
+fn canvas_heights(tab: BrowserTab) -> List<F64> {
+  List.filled_by(30, k => {
+    tab.resize(320 + 30 * k, 800)
+    tab.bounding_box(css("canvas")).height
+  })
+}
+
+test "at any width, the canvas keeps its size whatever the captions say" {
+  set_time_limit(5m)
+  tab = open_tab("/")
+  heights = canvas_heights(tab)
+  for button in ["Line", "Widen", "Ladder", "Erase"] {
+    tab.click(button)
+    expect canvas_heights(tab) == heights
+  }
+}
