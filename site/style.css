@@ -38,8 +38,12 @@ canvas { position: absolute; inset: 0; width: 100%; height: 100%; touch-action: 
 
 .latest { position: absolute; right: 1.5rem; bottom: 0; }
 
+/* Their height mustn't depend on their words, or the plate would move in the middle of a stroke. */
+.captions { flex-wrap: nowrap; white-space: nowrap; }
+.hint { max-width: 100%; overflow: hidden; text-overflow: ellipsis; }
+
 .reading { display: flex; align-items: baseline; gap: 0 1rem; font-variant-numeric: tabular-nums; }
-.reading strong { font: 500 1.15rem var(--font-heading); color: #f0c36d; white-space: nowrap; }
+.reading strong { font: 500 1.15rem var(--font-heading); color: #f0c36d; }
 
 .tools { display: flex; align-items: center; gap: 0.25rem; }
 
@@ -55,13 +59,18 @@ button[aria-pressed="true"] { color: #f0c36d; }
 dialog p { color: var(--foreground); }
 dl.shortcuts { display: block; columns: 2; column-gap: 2rem; }
 
+@media (max-width: 940px) {
+  .captions { flex-direction: column; align-items: flex-start; }
+}
+
 @media (max-width: 700px) {
   header, main > footer, .captions { justify-content: center; gap: 0.4rem 0.75rem; padding-inline: 0.6rem; }
   header .segmented { max-width: 100%; overflow-x: auto; justify-content: flex-start; }
   .segmented button { flex: none; padding-inline: 0.4rem; font-size: 0.85rem; }
   h1 { font-size: 1.25rem; }
   hgroup p { display: none; }
-  .captions { flex-direction: column-reverse; gap: 0; font-size: 0.85rem; text-align: center; }
+  .captions { flex-direction: column-reverse; align-items: center; gap: 0; }
+  .captions { font-size: min(0.85rem, 3.4vw); }
   .reading { flex-direction: column; align-items: center; }
   .dials { width: 100%; gap: 0.4rem; font-size: 0.75rem; }
   .dials button { padding-inline: 0.4rem; font-size: inherit; }
