@@ -126,11 +126,11 @@ test "the sound is off at first, and drops go on arriving once it's on" {
 }
 
 test "the page fits a phone, and leaves most of it to the picture" {
-  tab = open_tab("/")
-  tab.resize(390, 800)
+  (tab, width) = (open_tab("/"), each(390, 360, 320))
+  tab.resize(width, 800)
   expect not tab.overflows_horizontally(css("html"))
   expect tab.bounding_boxes(css("footer button"))
-    .all(box => box.x >= 0.0 and box.x + box.width <= 390.0)
+    .all(box => box.x >= 0.0 and box.x + box.width <= F64(width))
   expect tab.bounding_box(css("canvas")).height > 450.0
 }
 
