@@ -72,6 +72,7 @@ dl.shortcuts { display: block; columns: 2; column-gap: 2rem; }
   .captions { flex-direction: column-reverse; align-items: center; gap: 0; }
   .captions { font-size: min(0.85rem, 3.4vw); }
   .reading { flex-direction: column; align-items: center; }
+  .tools { flex-wrap: wrap; justify-content: center; }
   .dials { width: 100%; gap: 0.4rem; font-size: 0.75rem; }
   .dials button { padding-inline: 0.4rem; font-size: inherit; }
   .dials span { font-size: 0.75rem; }
