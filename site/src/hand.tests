@@ -66,3 +66,14 @@ test "nothing that's pressed or typed at random makes the page panic" {
   set_time_limit(3m)
   open_tab("/").run_random_steps(30)
 }
+
+test "picking up another tool ends the stroke, so the eraser doesn't go on as the pen" {
+  tab = open_tab("/")
+  tab.click("Erase")
+  point_at(tab, grid(3, 9))
+  tab.pointer_down()
+  tab.press("d")
+  point_at(tab, grid(3, 6))
+  tab.pointer_up()
+  expect tab.texts(css(".segmented [aria-pressed=true]")) == ["Delta", "Draw", "1×"]
+}
