@@ -15,6 +15,9 @@ var holds_tile = false
 // Only the pointer that pressed first is heard, so that a second finger can't scribble.
 var pressed_by: Int? = none
 
+// A stroke is always made with the tool that the page shows.
+tested claim if @gesture is some(stroke) { stroke.tool == @tool }
+
 pub fn pick_up(chosen: Tool) { @tool = chosen }
 
 fn stage_of(event: PointerEvent) -> Stage { Stage(F32(event.width), F32(event.height)) }
