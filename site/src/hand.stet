@@ -18,7 +18,10 @@ var pressed_by: Int? = none
 // A stroke is always made with the tool that the page shows.
 tested claim if @gesture is some(stroke) { stroke.tool == @tool }
 
-pub fn pick_up(chosen: Tool) { @tool = chosen }
+pub fn pick_up(chosen: Tool) {
+  if chosen != @tool { let_go() }
+  @tool = chosen
+}
 
 fn stage_of(event: PointerEvent) -> Stage { Stage(F32(event.width), F32(event.height)) }
 
