@@ -77,3 +77,37 @@ test "picking up another tool ends the stroke, so the eraser doesn't go on as th
   tab.pointer_up()
   expect tab.texts(css(".segmented [aria-pressed=true]")) == ["Delta", "Draw", "1×"]
 }
+
+fn type_keys(tab: BrowserTab, keys: Str) {
+  for key in keys.split(' ') { tab.press(key) }
+}
+
+// The cursor starts at the inlet.
+test "the keyboard alone can erase a channel, draw a way round, and undo each" {
+  tab = open_tab("/")
+  tab.focus(css("canvas"))
+  type_keys(tab, "e right")
+  expect tab.is_disabled("Undo")
+
+  type_keys(tab, "shift+left")
+  expect tab.is_visible("No way to an outlet")
+
+  type_keys(tab, "d shift+down")
+  expect tab.is_visible("No way to an outlet")
+
+  type_keys(tab, "shift+up")
+  expect tab.is_visible("Watching for a repeat…")
+
+  type_keys(tab, "ctrl+z ctrl+z ctrl+z")
+  expect tab.attribute("Delta", "aria-pressed") == "true"
+}
+
+test "the keyboard alone can look back along the tile" {
+  tab = open_tab("/")
+  tab.focus(css("canvas"))
+  tab.press("pageup")
+  expect tab.is_visible("Back to the latest rows")
+
+  tab.press("pagedown")
+  expect not tab.is_visible("Back to the latest rows")
+}
