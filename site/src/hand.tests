@@ -111,3 +111,15 @@ test "the keyboard alone can look back along the tile" {
   tab.press("pagedown")
   expect not tab.is_visible("Back to the latest rows")
 }
+
+// Only one of these two links is there to begin with, so every tool has just one to change.
+test "every tool can be used from the keyboard" {
+  tab = open_tab("/")
+  tab.click(each(Tool.all).title)
+  tab.focus(css("canvas"))
+  type_keys(tab, "shift+right shift+up")
+  expect tab.attribute("Delta", "aria-pressed") == "false"
+
+  tab.click("Undo")
+  expect tab.attribute("Delta", "aria-pressed") == "true" and tab.is_disabled("Undo")
+}
