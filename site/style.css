@@ -36,6 +36,11 @@ hgroup p, .captions p { margin: 0; color: var(--muted-foreground); }
 .bench { position: relative; display: grid; place-items: center; }
 canvas { position: absolute; inset: 0; width: 100%; height: 100%; touch-action: none; }
 
+canvas:focus-visible { outline-offset: -2px; }
+
+.keys { position: absolute; top: 0.3rem; margin: 0; padding: 0 0.5rem; background: #14171c; pointer-events: none; }
+canvas:not(:focus-visible) + .keys { display: none; }
+
 .latest { position: absolute; right: 1.5rem; bottom: 0; }
 
 /* Their height mustn't depend on their words, or the plate would move in the middle of a stroke. */

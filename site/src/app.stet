@@ -59,7 +59,8 @@ view Page() {
     </header>
     <div class="bench">
       <canvas
-        role="img"
+        role="application"
+        tabindex="0"
         aria-label="Drops of glaze run through channels in a glass plate, and are printed in rows on a tile."
         on.mount={@screen = element}
         on.pointerdown={hand.press(event)}
@@ -68,7 +69,12 @@ view Page() {
         on.pointercancel={hand.let_go()}
         on.wheel={hand.turn_wheel(event)}
         on.pointerleave={hand.leave()}
+        on.keydown={hand.hear(event)}
+        on.blur={hand.stop_walking()}
       ></canvas>
+      <p class="keys">
+        "Arrows move from peg to peg, and with Shift they use the tool. Page Up looks back."
+      </p>
       if studio.rows_back > 0.0 {
         <button class="primary latest" on.click={studio.show_latest()}>
           "Back to the latest rows"

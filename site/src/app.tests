@@ -1,5 +1,5 @@
 import shading { vec2 }
-import test_tabs { open_tab, wait }
+import test_tabs { css, open_tab, wait }
 import ./looking {
   wait_unseen, brightness, color_at, glaze_of, grid, is_brass, is_glass, open_page, point_at,
   stage_of, stroke,
@@ -206,4 +206,18 @@ test "erasing the stem stops the flow, and blots its drops on the tile" {
   sheet = Sheet(stage_of(tab).tile, opening().chip, 26, 0)
   blot = Mark { drop: Drop { number: 299, glaze: :saffron }, outlet: none, time: 0 }
   expect glaze_of(color_at(tab, sheet.place_of_blot(blot))) == :saffron
+}
+
+test "the arrow keys' cursor rings the peg that they've reached" {
+  set_time_limit(5m)
+  tab = open_page()
+  tab.focus(css("canvas"))
+  for key in ["up", "up", "up", "up"] { tab.press(key) }
+  wait(20ms)
+  on_ring = grid(4, 2) + vec2(0, 0.46)
+  expect is_brass(color_at(tab, on_ring))
+
+  tab.press("tab")
+  wait(20ms)
+  expect is_glass(color_at(tab, on_ring))
 }

@@ -1,5 +1,6 @@
 // The person's hand: the tool that it holds, where it is, and the stroke that it's making.
 import shading { Vec2, vec2 }
+import ./arrows { Walker }
 import ./picture/cursor { Cursor }
 import ./picture/sheet { row_height }
 import ./picture/stage { Stage, place_of, plate }
@@ -14,6 +15,12 @@ var holds_tile = false
 
 // Only the pointer that pressed first is heard, so that a second finger can't scribble.
 var pressed_by: Int? = none
+
+// The arrow keys have a cursor of their own, which shows until the pointer moves or the focus goes.
+var walker = Walker()
+var is_walking = false
+
+const rows_in_a_page = 4.0
 
 // A stroke is always made with the tool that the page shows.
 tested claim if @gesture is some(stroke) { stroke.tool == @tool }
@@ -48,7 +55,7 @@ pub fn move(event: PointerEvent) {
   if @pressed_by is some(id) and id != event.id { return }
   place = place_under(event)
   if @holds_tile and @at is some(last) { studio.scroll_back(F64((place.y - last.y) / row_height)) }
-  @at = place
+  (@at, @is_walking) = (place, false)
   if edit @gesture is some(stroke) {
     stroke.move_to(place)
     studio.redraw(stroke.plan)
@@ -107,21 +114,44 @@ fn rows_turned_back(event: PointerEvent) -> F64? {
 
 pub fn leave() { @at = none }
 
+// With Shift, an arrow uses the tool on the link that it crosses.
+pub fn hear(key: KeyEvent) {
+  if key.ctrl or key.meta or key.alt { return }
+  if key.key is "PageUp" | "PageDown" {
+    key.prevent_default()
+    studio.scroll_back(if key.key == "PageUp" { rows_in_a_page } else { -rows_in_a_page })
+    return
+  }
+
+  arrow = arrows.arrow_for(key.key) else return
+  key.prevent_default()
+  let_go()
+  @is_walking = true
+  if @walker.step(arrow) is some(link) and key.shift {
+    before = copy studio.experiment.plan
+    var plan = copy before
+    @tool.use_on(edit plan, link)
+    studio.redraw(plan)
+    studio.finish_stroke(before)
+  }
+}
+
+pub fn stop_walking() { @is_walking = false }
+
 pub fn cursor_now() -> Cursor? {
+  color = if @tool == :erase { cursor.red } else { cursor.gold }
+  if @is_walking {
+    return Cursor { from: place_of(@walker.peg), to: place_of(@walker.peg), radius: 0.46, color }
+  }
+
   place = try @at
   if plate.distance(place) > 0 { return none }
 
   if @tool == :draw {
     peg = place_of(@gesture?.anchor else tools.nearest_peg(place))
-    return Cursor {
-      from: peg,
-      to: if @gesture is none { peg } else { place },
-      radius: 0.24,
-      color: cursor.gold,
-    }
+    return Cursor { from: peg, to: if @gesture is none { peg } else { place }, radius: 0.24, color }
   }
 
-  color = if @tool == :erase { cursor.red } else { cursor.gold }
   link = tools.channel_near(place, studio.experiment.plan)
     else return Cursor { from: place, to: place, radius: 0.12, color }
   (first, second) = (place_of(link.first), place_of(link.second))

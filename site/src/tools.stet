@@ -12,6 +12,15 @@ pub table Tool | title: Str | hint: Str {
   erase        | "Erase"    | "Rub a channel out. Its drops are blotted on the tile."
 }
 
+pub fn Tool.use_on(self, edit plan: Plan, link: Link) {
+  match self {
+    :draw => plan.draw(link)
+    :pinch => plan.resize(link, -1)
+    :widen => plan.resize(link, 1)
+    :erase => plan.erase(link)
+  }
+}
+
 // A stroke takes hold of a peg, or touches a channel, once it's this near.
 const peg_reach: F32 = 0.42
 const channel_reach: F32 = 0.36
@@ -59,11 +68,10 @@ pub fn Gesture.finish(edit self) {
 }
 
 fn Gesture.apply(edit self) {
-  match @tool {
-    :draw => @draw()
-    :pinch => if @touch() is some(link) { @plan.resize(link, -1) }
-    :widen => if @touch() is some(link) { @plan.resize(link, 1) }
-    :erase => if @touch() is some(link) { @plan.erase(link) }
+  if @tool == :draw {
+    @draw()
+  } else if @touch() is some(link) {
+    @tool.use_on(edit @plan, link)
   }
 }
 
