@@ -11,6 +11,10 @@ import ./picture/scene { Scene }
 import ./rules/chip { Chip }
 import ./studio
 
+// After the opening one, only the layouts' buttons and Surprise start a new chip and tile.
+claim never uses Chip.new except [controls.Layouts, hand.invent, studio.opening]
+claim never uses hand.invent except [controls.Layouts, help.hear]
+
 var screen: HTMLCanvasElement? = none
 var has_gpu: Bool? = none
 
@@ -46,9 +50,6 @@ task play {
 }
 
 view Page() {
-  // After the opening one, only the layouts' buttons and Surprise start a new chip and tile.
-  claim never uses Chip.new except [controls.Layouts, hand.invent, studio.opening]
-
   <main class="dark" on.keydown={help.hear(event)}>
     <header>
       <hgroup>
