@@ -20,5 +20,6 @@ test "up and down slant the way that the walker last went, and turn back at an e
     _ = walker.step(arrow)
     (column_of(walker.peg), row_of(walker.peg))
   })
+
   expect path == [(2, 6), (3, 5), (4, 4), (2, 4), (1, 5), (0, 6), (1, 7), (1, 7)]
 }

@@ -68,11 +68,7 @@ pub fn Gesture.finish(edit self) {
 }
 
 fn Gesture.apply(edit self) {
-  if @tool == :draw {
-    @draw()
-  } else if @touch() is some(link) {
-    @tool.use_on(edit @plan, link)
-  }
+  if @tool == :draw { @draw() } else if @touch() is some(link) { @tool.use_on(edit @plan, link) }
 }
 
 // The channel under the pointer, unless this stroke has already touched it. It goes by the plan

@@ -83,6 +83,16 @@ pub spec fn Channel.is_carried_from(self, was: Channel) -> Bool {
   }
 }
 
+// Whether the first drop has also kept short of `stop`, and each has gone as far as it could.
+pub spec fn Channel.is_carried_up_to(self, was: Channel, stop: Int) -> Bool {
+  @is_carried_from(was)
+    and (@riders.is_empty() or @riders[0].at <= max(stop, was.riders[0].at))
+    and every i, rider in @riders {
+      rider.at == was.riders[i].at + was.pace()
+        or rider.at >= if i == 0 { stop } else { @riders[i - 1].at - gap }
+    }
+}
+
 pub spec fn Channel.holds(self, drop: Drop) -> Bool {
   any rider in @riders { rider.drop == drop }
 }
@@ -102,6 +112,7 @@ pub fn Channel.resistance(self) -> F64 {
 pub fn Channel.pace(self) -> Size {
   claim result <= top_pace
   claim if @flow == 0 { result == 0 }
+  claim if @flow >= Width.wide.bore { result > 0 }
 
   @flow / @width.bore
 }
@@ -135,8 +146,7 @@ fn mirrored(rider: Rider) -> Rider { Rider { drop: rider.drop, at: length - ride
 // behind it.
 pub fn Channel.carry(edit self, stop: Position) {
   claim identical(self, Channel { ..old self, riders: @riders })
-  claim @is_carried_from(old self)
-  claim if @riders.size > 0 { @riders[0].at <= max(stop, (old @riders)[0].at) }
+  claim @is_carried_up_to(old self, stop)
   claim every number: Int { @copies(number) == (old self).copies(number) }
 
   pace = @pace()

@@ -1,6 +1,6 @@
 // The chip: its channels, the pump that feeds them, and the tile that they print on. Other modules
 // can change it only by `tick` and `follow`, so its claims hold whatever they do.
-import ./channel { Channel, Drop, Glaze, top_pace }
+import ./channel { Channel, Drop, Glaze, Position, top_pace }
 import ./fork
 import ./lattice { Outlet, Peg }
 import ./motion
@@ -150,11 +150,21 @@ fn Chip.carry_drops(edit self) -> List<Size> {
   claim result.size == @channels.size
     and every i, overshoot in result { overshoot <= @channels[i].pace() }
   claim every i, channel in @channels { channel.is_carried_from((old @channels)[i]) }
+  claim is_under_way(old self, self)
   claim motion.keeps_distance(old self, self)
 
   stops = @channels.map(channel => fork.stop_line(@channels, channel))
   overshoots = @channels.map(channel => channel.overshoot())
-  for index in 0..@channels.size { @channels[index].carry(stops[index]) }
+  for index in 0..@channels.size {
+    invariant @channels.size == old @channels.size
+    invariant every i in index..@channels.size { @channels[i] == (old @channels)[i] }
+    invariant every i in 0..index { @channels[i].is_carried_up_to((old @channels)[i], stops[i]) }
+
+    @channels[index].carry(stops[index])
+  }
+
+  proof carrying_keeps_pace(old self, self, stops)
+  proof carrying_keeps_distance(old self, self, stops)
   overshoots
 }
 

@@ -1,6 +1,6 @@
 // What one tick may do to the drops, and what it has to do. `Chip.tick` claims all of this. It
 // compares a chip before the tick with the chip after it, and goes by the flows from before.
-import ./channel { Channel, Drop, Rider, gap, length }
+import ./channel { Channel, Drop, Rider, gap, length, top_pace }
 import ./chip { Chip }
 import ./fork { is_strongest }
 import ./lattice { Outlet, Peg }
@@ -20,15 +20,35 @@ pub spec fn moves_fairly(before: Chip, after: Chip) -> Bool {
   }
 }
 
-// A drop goes downstream, and no faster than the oil. It can only enter a channel from the peg that
-// it has just reached, and only if that channel is the strongest branch there.
+// A drop goes downstream with the oil. It can only enter a channel from the peg that it has just
+// reached, and only if that channel is the strongest branch there.
 pub spec fn is_fair_move(before: Chip, index: Int, drop: Drop, at: Int) -> Bool {
   channel = before.channels.get(index) else return false
-  (any was in channel.riders { was.drop == drop and was.at <= at <= was.at + channel.pace() })
+  (any was in channel.riders {
+    was.drop == drop and keeps_pace(before.channels, channel, was, at)
+  })
     or (at <= channel.pace()
       and is_strongest(before.channels, channel.from, index)
       and (is_due_at(before, channel.from, drop)
         or (channel.from == lattice.inlet and drop.number == before.released)))
+}
+
+// A drop never outruns the oil, and falls behind it only if another drop is in the way.
+pub spec fn keeps_pace(channels: [Channel], channel: Channel, was: Rider, at: Int) -> Bool {
+  due = min(was.at + channel.pace(), length)
+  at == due or (was.at <= at < due and is_crowded(channels, channel, was))
+}
+
+// Whether there's a drop just ahead in the channel, or else this one is nearing a peg that another
+// is near.
+spec fn is_crowded(channels: [Channel], channel: Channel, rider: Rider) -> Bool {
+  near = gap + top_pace
+  (any ahead in channel.riders { rider.at < ahead.at <= rider.at + near })
+    or (length - rider.at <= near and any other in channels {
+      other != channel
+        and (other.from == channel.to or other.to == channel.to)
+        and any rival in other.riders { other.distance(channel.to, rival) <= near }
+    })
 }
 
 // Whether the drop is first in a channel that leads to this peg, and can get there in this tick.

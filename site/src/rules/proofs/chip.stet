@@ -19,6 +19,39 @@ spec fn is_under_way(start: Chip, now: Chip) -> Bool {
   }
 }
 
+// What `Chip.carry_drops` does.
+spec fn has_carried(was: Chip, now: Chip, stops: [Position]) -> Bool {
+  have_same_oil(was.channels, now.channels)
+    and stops.size == was.channels.size
+    and every i, channel in was.channels {
+      stops[i] == fork.stop_line(was.channels, channel)
+        and now.channels[i].is_carried_up_to(channel, stops[i])
+    }
+}
+
+proof fn carrying_keeps_pace(was: Chip, now: Chip, stops: [Position]) {
+  require has_carried(was, now, stops)
+  claim is_under_way(was, now)
+
+  prove every i, channel in now.channels {
+    every k, rider in channel.riders {
+      motion.keeps_pace(was.channels, was.channels[i], was.channels[i].riders[k], rider.at)
+    }
+  } by {
+    one_keeps_pace(was.channels, was.channels[i], channel, k)
+  }
+}
+
+proof fn one_keeps_pace(channels: [Channel], was: Channel, now: Channel, k: Int) {
+  require now.is_carried_up_to(was, fork.stop_line(channels, was)), 0 <= k < now.riders.size
+  claim motion.keeps_pace(channels, was, was.riders[k], now.riders[k].at)
+}
+
+proof fn carrying_keeps_distance(was: Chip, now: Chip, stops: [Position]) {
+  require has_carried(was, now, stops)
+  claim motion.keeps_distance(was, now)
+}
+
 // Whether a drop has entered this channel in this tick. It's then in the way of any other.
 spec fn has_taken_one(start: Chip, channel: Channel) -> Bool {
   channel.riders.last() is some(last)
