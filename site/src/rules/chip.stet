@@ -1,6 +1,6 @@
 // The chip: its channels, the pump that feeds them, and the tile that they print on. Other modules
 // can change it only by `tick` and `follow`, so its claims hold whatever they do.
-import ./channel { Channel, Drop, Glaze, Position, top_pace }
+import ./channel { Channel, Drop, Glaze, Position, gap, top_pace }
 import ./fork
 import ./lattice { Outlet, Peg }
 import ./motion
@@ -114,6 +114,7 @@ pub fn Chip.tick(edit self, feed: Feed) {
 
   // Drops are released one at a time, and never sooner than the spacing says.
   claim has_kept_the_spacing(old self, self, feed)
+  claim is_on_time(old self, self, feed)
 
   spec start = self
   @ticks += 1
@@ -138,6 +139,19 @@ pub fn Chip.tick(edit self, feed: Feed) {
 spec fn has_kept_the_spacing(before: Chip, after: Chip, feed: Feed) -> Bool {
   if after.released == before.released { return after.wait <= before.wait + 1 }
   after.released == before.released + 1 and before.wait + 1 >= feed.spacing and after.wait == 0
+}
+
+// While oil leaves the inlet, every tick counts toward the next drop. That's released as soon as
+// it's due, unless another is in the mouth of the strongest branch.
+spec fn is_on_time(before: Chip, after: Chip, feed: Feed) -> Bool {
+  every i, _ in before.channels {
+    if fork.is_strongest(before.channels, lattice.inlet, i) and after.released == before.released {
+      after.wait == min(before.wait + 1, feed.spacing)
+        and (after.wait < feed.spacing
+          or (after.channels.get(i) is some(branch)
+            and any rider in branch.riders { branch.distance(lattice.inlet, rider) < gap }))
+    }
+  }
 }
 
 // How many drops each channel holds.
@@ -207,7 +221,8 @@ fn Chip.pass_on(edit self, index: Size, overshoot: Size) {
 
 // Releases a drop once `spacing` ticks have passed since the last, as soon as there's room for it.
 fn Chip.pump(edit self, feed: Feed) {
-  claim has_pumped(old self, self) and has_kept_the_spacing(old self, self, feed)
+  claim has_pumped(old self, self)
+  claim has_kept_the_spacing(old self, self, feed) and is_on_time(old self, self, feed)
   claim motion.keeps_distance(old self, self)
   claim identical(@tile, old @tile)
   claim only_the_strongest_gained(old @channels, @channels, lattice.inlet)
