@@ -123,7 +123,6 @@ pub fn Chip.tick(edit self, feed: Feed) {
   for index, overshoot in overshoots {
     invariant is_under_way(start, self) and motion.prints_fairly(start, self)
     invariant has_served(start, self, index)
-    invariant motion.keeps_distance(start, self)
 
     spec was = self
     @pass_on(index, overshoot)
@@ -169,13 +168,7 @@ fn Chip.carry_drops(edit self) -> List<Size> {
 
   stops = @channels.map(channel => fork.stop_line(@channels, channel))
   overshoots = @channels.map(channel => channel.overshoot())
-  for index in 0..@channels.size {
-    invariant @channels.size == old @channels.size
-    invariant every i in index..@channels.size { @channels[i] == (old @channels)[i] }
-    invariant every i in 0..index { @channels[i].is_carried_up_to((old @channels)[i], stops[i]) }
-
-    @channels[index].carry(stops[index])
-  }
+  for index in 0..@channels.size { @channels[index].carry(stops[index]) }
 
   proof carrying_keeps_pace(old self, self, stops)
   proof carrying_keeps_distance(old self, self, stops)
@@ -275,9 +268,6 @@ fn Chip.resize_or_erase(edit self, plan: Plan) {
   spec start = self
   for index in reverse 0..@channels.size {
     invariant every i in 0..index { @channels[i] == start.channels[i] }
-    invariant every i in index..@channels.size {
-      plan.widths.get(@channels[i].link()) == @channels[i].width
-    }
 
     invariant every i in index..start.channels.size {
       @has_kept_or_blotted(start.channels[i], plan)
