@@ -250,36 +250,48 @@ test "a drop that has to join an endless queue still gets to the tile" {
   expect chip.tile.marks.count(mark => mark.drop.number < 200) == 200
 }
 
-// The first drop of each channel, if it's about to cross a peg and its oil is on the move.
-fn Chip.crossing(self) -> Map<Int, Peg> {
-  var found = Map<Int, Peg>()
+// The link and peg of each drop that's about to cross a peg, if its oil is on the move.
+fn Chip.crossing(self) -> Map<Int, (Link, Peg)> {
+  var found = Map<Int, (Link, Peg)>()
   for channel in @channels {
     first = channel.riders.first() else continue
-    if first.at >= length - gap and channel.pace() >= 250 { found[first.drop.number] = channel.to }
+    if first.at >= length - gap and channel.pace() >= 250 {
+      found[first.drop.number] = (channel.link(), channel.to)
+    }
   }
 
   found
 }
 
-// Five other links can meet at a peg, and each may have had a drop that got there first.
-test "no drop waits at a junction while a stream of later ones goes through" (seed: u32) {
-  set_time_limit(2m)
+// The most later drops that went through a peg while one drop waited there, in a crowded chip.
+fn most_overtaken(seed: u32) -> Int {
   var rng = random.new(seed)
   var chip = Chip(if seed % 4 == 0 { tangle(edit rng) } else { surprise.plan(seed) })
-  var overtaken = Map<Int, Int>()
+  var overtaken = Map<Int, Int>(), most = 0
   spacing: Spacing = 12 + rng.below(8)
   for _ in 0..2500 {
     before = chip.crossing()
     chip.run(1, spacing: spacing)
     after = chip.crossing()
     overtaken.retain((number, _) => after.get(number) == before.get(number) and after.has(number))
-    for gone, peg in before {
-      if after.has(gone) { continue }
-      for waiting, at in after {
+    for gone, (link, peg) in before {
+      if after.has(gone) or chip.places().get(gone)?.0 == link { continue }
+      for waiting, (_, at) in after {
         if at == peg and waiting < gone { overtaken.get_or_insert(waiting, 0) += 1 }
       }
     }
 
-    expect overtaken.all((_, times) => times <= 5)
+    for _, times in overtaken { most = max(most, times) }
   }
+
+  most
 }
+
+// Five other links can meet at a peg, and each may have had a drop that got there first.
+test "no drop waits at a junction while a stream of later ones goes through" (seed: u32) {
+  set_time_limit(2m)
+  expect most_overtaken(seed) <= 5
+}
+
+// Here the oil at one junction keeps all but stopping.
+expect most_overtaken(1565397324) <= 5
