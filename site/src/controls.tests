@@ -1,11 +1,7 @@
 import test_tabs { BrowserTab, css, open_tab }
-import ./looking { grid, open_page, point_at, stroke, wait_unseen }
+import ./looking { dials, grid, open_page, point_at, stroke, tally, verdict, wait_unseen }
 
 with test_tabs
-
-fn verdict(tab: BrowserTab) -> List<Text> { tab.texts(css(".reading strong")) }
-fn tally(tab: BrowserTab) -> Text { tab.texts(css(".reading span")).join("") }
-fn dials(tab: BrowserTab) -> List<Text> { tab.texts(css("output")) }
 
 test "the page opens on a long repeat, with rows to fit it, and every drop accounted for" {
   tab = open_tab("/")

@@ -23,6 +23,18 @@ pub fn wait_unseen(tab: BrowserTab, time: Duration) {
   wait(35ms)
 }
 
+pub fn verdict(tab: BrowserTab) -> List<Text> { tab.texts(css(".reading strong")) }
+pub fn tally(tab: BrowserTab) -> Text { tab.texts(css(".reading span")).join("") }
+pub fn dials(tab: BrowserTab) -> List<Text> { tab.texts(css("output")) }
+
+pub fn layout_shown(tab: BrowserTab) -> List<Text> { tab.texts(css("header [aria-pressed=true]")) }
+
+// The arrow keys' cursor has to be at the inlet, where it starts, and it's left there.
+pub fn erase_inlet_link(tab: BrowserTab) {
+  tab.focus(css("canvas"))
+  for key in ["e", "shift+right", "left"] { tab.press(key) }
+}
+
 pub fn stage_of(tab: BrowserTab) -> Stage {
   box = tab.bounding_box(css("canvas"))
   Stage(F32(box.width), F32(box.height))

@@ -95,9 +95,13 @@ fn wander() {
 
 pub fn load(plan: Plan, spacing: Spacing) {
   @experiment.start_over(plan, spacing, head_start(plan))
+  show_chip()
+  read_rhythm()
+}
+
+fn show_chip() {
   (@rows_back, @on_show_since) = (0.0, @experiment.chip.released)
   if @fits_rows { @row_beats = sheet.usual_row }
-  read_rhythm()
 }
 
 pub fn invent() {
@@ -112,12 +116,12 @@ pub fn redraw(plan: Plan) {
 pub fn finish_stroke(before: Plan) { @experiment.finish_stroke(before) }
 
 pub fn undo() {
-  @experiment.undo()
+  if @experiment.undo() { show_chip() }
   read_rhythm()
 }
 
 pub fn redo() {
-  @experiment.redo()
+  if @experiment.redo() { show_chip() }
   read_rhythm()
 }
 

@@ -1,29 +1,45 @@
-// A chip as a person works on it: the plan that it follows, its feed, and the edits to undo.
-import extra/undo
+// A chip as a person works on it: the plan that it follows, its feed, and the steps to undo.
 import ./chip { Chip, Feed, GlazeCount, Spacing }
 import ./plan { Plan }
 import ./rhythm { Rhythm }
 
-// `undisturbed_since` is the number of the first drop that was released after the latest change.
+const max_steps = 200
+
+// A chip that's been put away, with all that it needs to go on. The glazes aren't its own.
+type Shelved { plan: Plan, chip: Chip, spacing: Spacing, undisturbed_since: Size }
+  claim @chip.matches(@plan)
+
+// A step holds whichever side of its change isn't on the plate.
+type Step = stroke(Plan) | new_chip(Shelved)
+
+// Undo has the first `done` steps, and Redo has the rest. `undisturbed_since` is the number of the
+// first drop that was released after the latest change.
 pub type Experiment {
   pub readonly plan: Plan,
   pub readonly chip: Chip,
   pub readonly feed: Feed,
-  history: undo.History<Plan>,
+  steps: List<Step> = [],
+  done: Size = 0,
   undisturbed_since: Size = 0,
 }
+  claim @done <= @steps.size <= max_steps
+
   // The chip has the channels that were drawn, and only drawing changes them.
   claim @chip.matches(@plan)
   claim every pub method except [redraw, undo, redo, start_over] { identical(@plan, old @plan) }
 
-  // Only starting over loses a drop or a mark.
-  claim every method except [start_over] { @chip.carries_on_from(old @chip) }
+  // The chip on the plate loses no drop or mark, unless it's exchanged for another.
+  claim every method except [start_over, undo, redo, cross, exchange] {
+    @chip.carries_on_from(old @chip)
+  }
 
   // Only running moves a drop. Anything else blots just those in the channels that it erases.
-  claim every method except [run, start_over] { @chip.is_edit_of(old @chip, @plan) }
+  claim every method except [run, start_over, undo, redo, cross, exchange] {
+    @chip.is_edit_of(old @chip, @plan)
+  }
 
 pub fn Experiment.new(plan: Plan, feed: Feed) -> Experiment {
-  Experiment { plan, chip: Chip(plan), feed, history: undo.History<Plan>.new(max_steps: 200) }
+  Experiment { plan, chip: Chip(plan), feed }
 }
 
 pub fn Experiment.run(edit self, ticks: Int) {
@@ -61,21 +77,45 @@ pub fn Experiment.redraw(edit self, take plan: Plan) {
 
 // Makes all that has changed since the plan was `before` into one step for Undo.
 pub fn Experiment.finish_stroke(edit self, take before: Plan) {
-  if before != @plan { @history.record(before) }
+  if before != @plan { @record(:stroke(before)) }
 }
 
-pub fn Experiment.can_undo(self) -> Bool { @history.can_undo() }
-pub fn Experiment.can_redo(self) -> Bool { @history.can_redo() }
-
-// These bring back the channels, and not the drops that were in them.
-pub fn Experiment.undo(edit self) {
-  var plan = @plan
-  if @history.undo(edit plan) { @follow(plan) }
+fn Experiment.record(edit self, take step: Step) {
+  @steps.truncate(@done)
+  @steps.push(step)
+  if @steps.size > max_steps { _ = @steps.remove(0) }
+  @done = @steps.size
 }
 
-pub fn Experiment.redo(edit self) {
-  var plan = @plan
-  if @history.redo(edit plan) { @follow(plan) }
+pub fn Experiment.can_undo(self) -> Bool { @done > 0 }
+pub fn Experiment.can_redo(self) -> Bool { @done < @steps.size }
+
+// These return whether they've brought back another chip.
+pub fn Experiment.undo(edit self) -> Bool {
+  if not @can_undo() { return false }
+  @done -= 1
+  @cross(@done)
+}
+
+pub fn Experiment.redo(edit self) -> Bool {
+  if not @can_redo() { return false }
+  @done += 1
+  @cross(@done - 1)
+}
+
+// Goes to the other side of a step. A stroke brings back the channels, and not the drops that were
+// in them.
+fn Experiment.cross(edit self, index: Size) -> Bool {
+  match take replace(edit @steps[index], :stroke(@plan)) {
+    :stroke(plan) => {
+      @follow(plan)
+      false
+    }
+    :new_chip(other) => {
+      @steps[index] = :new_chip(@exchange(other))
+      true
+    }
+  }
 }
 
 fn Experiment.follow(edit self, take plan: Plan) {
@@ -84,12 +124,21 @@ fn Experiment.follow(edit self, take plan: Plan) {
   @undisturbed_since = @chip.released
 }
 
-// Begins again with a clean tile, and runs for some beats so that there's a pattern to see. Undo
-// brings back the old channels.
-pub fn Experiment.start_over(edit self, take plan: Plan, spacing: Spacing, beats: Int) {
-  before = replace(edit @plan, plan)
-  (@chip, @undisturbed_since) = (Chip(@plan), 0)
-  @finish_stroke(before)
-  @feed.spacing = spacing
+// Puts another chip on the plate, and returns the one that was there.
+fn Experiment.exchange(edit self, take other: Shelved) -> Shelved {
+  Shelved { plan, chip, spacing, undisturbed_since } = take other
+  Shelved {
+    plan: replace(edit @plan, plan),
+    chip: replace(edit @chip, chip),
+    spacing: replace(edit @feed.spacing, spacing),
+    undisturbed_since: replace(edit @undisturbed_since, undisturbed_since),
+  }
+}
+
+// Puts the chip away for Undo, and begins another with a clean tile. That runs for some beats, so
+// that there's a pattern to see.
+pub fn Experiment.start_over(edit self, plan: Plan, spacing: Spacing, beats: Int) {
+  earlier = @exchange(Shelved { plan, chip: Chip(plan), spacing, undisturbed_since: 0 })
+  @record(:new_chip(earlier))
   @run(beats * spacing)
 }

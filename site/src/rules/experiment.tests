@@ -30,10 +30,10 @@ test "a whole stroke is one step to undo and redo, and the chip follows" {
   experiment.finish_stroke(before)
   expect experiment.stem_width() == "pinched"
 
-  experiment.undo()
+  expect not experiment.undo()
   expect experiment.stem_width() == "plain" and not experiment.can_undo()
 
-  experiment.redo()
+  expect not experiment.redo()
   expect experiment.stem_width() == "pinched" and not experiment.can_redo()
 }
 
@@ -43,10 +43,10 @@ test "Undo and Redo keep the tile and the drops" {
   experiment.pinch_stem()
   experiment.finish_stroke(before)
 
-  experiment.undo()
+  expect not experiment.undo()
   expect experiment.chip == chip
 
-  experiment.redo()
+  expect not experiment.redo()
   expect experiment.chip.tile == chip.tile and experiment.chip.released == chip.released
   expect experiment.chip.drops_afloat() == chip.drops_afloat() > 0
 }
@@ -62,14 +62,123 @@ test "a new spacing or a pinch has the rhythm read afresh, but new glazes don't"
   expect respaced.rhythm() == :too_soon and pinched.rhythm() == :too_soon
 }
 
-test "starting over cleans the tile, and Undo brings back the old channels" {
+test "starting over cleans the tile, and Undo brings back the old chip" {
   var experiment = steady_ladder()
   experiment.start_over(Layout.ring.plan(), 40, 5)
   expect experiment.chip.released == 5 and experiment.chip.tile.marks.is_empty()
   expect experiment.feed == Feed { spacing: 40, glazes: 3 }
 
-  experiment.undo()
+  expect experiment.undo()
   expect experiment.plan == Layout.ladder.plan()
+  expect experiment.chip == steady_ladder().chip and experiment.rhythm() == :repeats(5)
+  expect experiment.feed == Feed { spacing: 34, glazes: 3 }
+}
+
+test "Undo reaches the latest 200 steps, whether they're strokes or chips" {
+  var experiment = Experiment(Plan {}, Feed { spacing: 30, glazes: 3 })
+  for beats in 1..=101 {
+    experiment.start_over(Layout.line.plan(), 12, beats)
+    before = copy experiment.plan
+    experiment.pinch_stem()
+    experiment.finish_stroke(before)
+  }
+
+  for _ in 0..199 { _ = experiment.undo() }
+  expect experiment.chip.released == 2 and experiment.stem_width() == "plain"
+  expect experiment.undo() and not experiment.can_undo()
+  expect experiment.chip.released == 1 and experiment.stem_width() == "narrow"
+
+  for _ in 0..200 { _ = experiment.redo() }
+  expect experiment.chip.released == 101 and experiment.stem_width() == "narrow"
+  expect not experiment.can_redo()
+}
+
+type Move = run | toggle_stem | choose(Layout) | undo | redo | space(Spacing) | color(GlazeCount)
+
+// The model never puts a chip away. It has a plate for each, which it only ever runs, edits and
+// dials. Each point in its history says which plate is in view, and what's drawn on it.
+data Plate { chip: Chip, spacing: Spacing, changed_at: Int = 0 }
+data Point { plate: Int, plan: Plan }
+data Model { plates: List<Plate>, points: List<Point>, at: Int = 0, glazes: GlazeCount = 3 }
+
+fn Model.plate(self) -> edit Plate { @plates[@points[@at].plate] }
+
+fn Model.run(edit self, ticks: Int) {
+  feed = Feed { spacing: @plate().spacing, glazes: @glazes }
+  for _ in 0..ticks { @plate().chip.tick(feed) }
+}
+
+fn Model.go_to(edit self, point: Int) {
+  if not 0 <= point < @points.size { return }
+  is_stroke = @points[point].plate == @points[@at].plate
+  @at = point
+  if is_stroke {
+    plan = copy @points[point].plan
+    @plate().chip.follow(plan)
+    @plate().changed_at = @plate().chip.released
+  }
+}
+
+fn Model.add(edit self, point: Point) {
+  @points = @points[..@at + 1] + [point]
+  @go_to(@at + 1)
+}
+
+test "however steps are mixed, each chip is just what it would be on its own" (moves: List<Move>) {
+  set_time_limit(2m)
+  line = Layout.line.plan()
+  var experiment = Experiment(line, Feed { spacing: 30, glazes: 3 })
+  var model = Model {
+    plates: [Plate { chip: Chip(line), spacing: 30 }],
+    points: [Point { plate: 0, plan: line }],
+  }
+
+  for move in moves {
+    match move {
+      :run => {
+        experiment.run(150)
+        model.run(150)
+      }
+      :toggle_stem => {
+        before = copy experiment.plan
+        var plan = copy before
+        if plan.widths.has(stem) { plan.erase(stem) } else { plan.draw(stem) }
+        experiment.redraw(plan)
+        experiment.finish_stroke(before)
+        model.add(Point { plate: model.points[model.at].plate, plan })
+      }
+      :choose(layout) => {
+        experiment.start_over(layout.plan(), layout.spacing, 8)
+        model.plates.push(Plate { chip: Chip(layout.plan()), spacing: layout.spacing })
+        model.add(Point { plate: model.plates.size - 1, plan: layout.plan() })
+        model.run(8 * layout.spacing)
+      }
+      :undo => {
+        _ = experiment.undo()
+        model.go_to(model.at - 1)
+      }
+      :redo => {
+        _ = experiment.redo()
+        model.go_to(model.at + 1)
+      }
+      :space(spacing) => {
+        experiment.set_spacing(spacing)
+        edit plate = model.plate()
+        if spacing != plate.spacing { plate.changed_at = plate.chip.released }
+        plate.spacing = spacing
+      }
+      :color(glazes) => {
+        experiment.set_glazes(glazes)
+        model.glazes = glazes
+      }
+    }
+
+    expect experiment.chip == model.plate().chip and experiment.plan == model.points[model.at].plan
+    expect experiment.feed == Feed { spacing: model.plate().spacing, glazes: model.glazes }
+    expect experiment.undisturbed_since == model.plate().changed_at
+    expect experiment.can_undo() == (model.at > 0)
+    expect experiment.can_redo() == (model.at + 1 < model.points.size)
+  }
 }
 
 test "a nudge always moves the spacing a little, and never further out" (spacing: Spacing) {
