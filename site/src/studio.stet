@@ -1,14 +1,14 @@
 // The page's state: the experiment, how fast it runs, and how its tile is shown.
 import ./chimes
-import ./picture/sheet { RowBeats }
+import ./picture/sheet
 import ./rules/chip { Chip, Feed, GlazeCount, Spacing }
-import ./rules/experiment { Experiment }
+import ./rules/experiment { Experiment, Showing }
 import ./rules/lattice { Outlet }
 import ./rules/layouts { Layout }
 import ./rules/plan { Plan }
 import ./rules/rhythm { Rhythm }
 import ./rules/surprise
-import ./rules/tile { beat }
+import ./rules/tile { RowBeats, beat }
 
 pub const ticks_per_second = 60
 
@@ -94,14 +94,16 @@ fn wander() {
 }
 
 pub fn load(plan: Plan, spacing: Spacing) {
-  @experiment.start_over(plan, spacing, head_start(plan))
-  show_chip()
+  @experiment.start_over(plan, spacing, head_start(plan), showing())
+  show_chip(Showing { row_beats: sheet.usual_row, since: @experiment.chip.released })
   read_rhythm()
 }
 
-fn show_chip() {
-  (@rows_back, @on_show_since) = (0.0, @experiment.chip.released)
-  if @fits_rows { @row_beats = sheet.usual_row }
+fn showing() -> Showing { Showing { row_beats: @row_beats, since: @on_show_since } }
+
+fn show_chip(shown: Showing) {
+  (@rows_back, @on_show_since) = (0.0, shown.since)
+  if @fits_rows { @row_beats = shown.row_beats }
 }
 
 pub fn invent() {
@@ -116,12 +118,12 @@ pub fn redraw(plan: Plan) {
 pub fn finish_stroke(before: Plan) { @experiment.finish_stroke(before) }
 
 pub fn undo() {
-  if @experiment.undo() { show_chip() }
+  if @experiment.undo(showing()) is some(shown) { show_chip(shown) }
   read_rhythm()
 }
 
 pub fn redo() {
-  if @experiment.redo() { show_chip() }
+  if @experiment.redo(showing()) is some(shown) { show_chip(shown) }
   read_rhythm()
 }
 

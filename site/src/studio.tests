@@ -123,3 +123,32 @@ test "a chip comes back at its latest rows, but undoing a stroke doesn't scroll 
     expect tab.is_visible("Back to the latest rows") == stays
   }
 }
+
+test "a chip whose repeat isn't known comes back with its own rows, unless they're set by hand" {
+  tab = open_tab("/")
+  tab.type("Spacing", "30")
+  tab.click("Line")
+  tab.click("Undo")
+  expect verdict(tab) == ["Watching for a repeat…"] and dials(tab) == ["0.50 s", "3", "26 drops"]
+
+  tab.type("Row", "40")
+  tab.click("Redo")
+  expect dials(tab) == ["0.50 s", "3", "40 drops"]
+}
+
+// Left alone, Delta is nudged after 2.8 seconds of this.
+test "Wander's count goes on from where it was when the chip was put away" {
+  set_time_limit(5m)
+  tab = open_page(width: 640, height: 480)
+  tab.set_frame_rate(20)
+  tab.click("20×")
+  wait_unseen(tab, 1500ms)
+  tab.click("Line")
+  wait_unseen(tab, 500ms)
+  tab.click("Undo")
+  wait_unseen(tab, 1s)
+  expect dials(tab)[0] == "0.70 s"
+
+  wait_unseen(tab, 500ms)
+  expect dials(tab)[0] != "0.70 s"
+}

@@ -5,6 +5,7 @@ import shading { mix }
 import ../rules/channel { Channel, pump_flow }
 import ../rules/experiment { Experiment }
 import ../rules/lattice { Link }
+import ../rules/tile { RowBeats }
 import ./ceramic
 import ./course
 import ./cursor { Cursor }
@@ -12,7 +13,7 @@ import ./drops
 import ./fittings
 import ./glass
 import ./motes { Motes }
-import ./sheet { RowBeats, Sheet }
+import ./sheet { Sheet }
 import ./stage { Stage }
 import ./strokes
 

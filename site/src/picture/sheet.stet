@@ -4,12 +4,8 @@ import shading { Vec2, random, smoothstep, vec2 }
 import ../rules/chip { Chip }
 import ../rules/lattice { Outlet }
 import ../rules/rhythm { Rhythm }
-import ../rules/tile { Mark, beat }
+import ../rules/tile { Mark, RowBeats, beat }
 import ./shapes { Rect }
-
-// How many beats a row holds. A repeat makes straight columns when a row holds a whole number of
-// its turns.
-pub type RowBeats = Int where 12 <= it <= 60
 
 pub const usual_row: RowBeats = 24
 

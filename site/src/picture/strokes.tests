@@ -1,7 +1,7 @@
 import ../rules/chip { Feed }
 import ../rules/plan { Plan }
 import ../rules/surprise
-import ./sheet { RowBeats }
+import ../rules/tile { RowBeats }
 
 const slab = Rect { top_left: Vec2.zero(), size: vec2(8.2, 12) }
 

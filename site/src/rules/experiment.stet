@@ -2,15 +2,19 @@
 import ./chip { Chip, Feed, GlazeCount, Spacing }
 import ./plan { Plan }
 import ./rhythm { Rhythm }
+import ./tile { RowBeats }
 
 const max_steps = 200
+
+// How the page was showing a chip: the length of its rows, and the drop that Wander counts from.
+pub data Showing { row_beats: RowBeats, since: Int }
 
 // A chip that's been put away, with all that it needs to go on. The glazes aren't its own.
 type Shelved { plan: Plan, chip: Chip, spacing: Spacing, undisturbed_since: Size }
   claim @chip.matches(@plan)
 
 // A step holds whichever side of its change isn't on the plate.
-type Step = stroke(Plan) | new_chip(Shelved)
+type Step = stroke(Plan) | new_chip(Shelved, Showing)
 
 // Undo has the first `done` steps, and Redo has the rest. `undisturbed_since` is the number of the
 // first drop that was released after the latest change.
@@ -90,30 +94,30 @@ fn Experiment.record(edit self, take step: Step) {
 pub fn Experiment.can_undo(self) -> Bool { @done > 0 }
 pub fn Experiment.can_redo(self) -> Bool { @done < @steps.size }
 
-// These return whether they've brought back another chip.
-pub fn Experiment.undo(edit self) -> Bool {
-  if not @can_undo() { return false }
+// If these bring back another chip, they keep `showing` with this one, and return the other's.
+pub fn Experiment.undo(edit self, showing: Showing) -> Showing? {
+  if not @can_undo() { return none }
   @done -= 1
-  @cross(@done)
+  @cross(@done, showing)
 }
 
-pub fn Experiment.redo(edit self) -> Bool {
-  if not @can_redo() { return false }
+pub fn Experiment.redo(edit self, showing: Showing) -> Showing? {
+  if not @can_redo() { return none }
   @done += 1
-  @cross(@done - 1)
+  @cross(@done - 1, showing)
 }
 
 // Goes to the other side of a step. A stroke brings back the channels, and not the drops that were
 // in them.
-fn Experiment.cross(edit self, index: Size) -> Bool {
+fn Experiment.cross(edit self, index: Size, showing: Showing) -> Showing? {
   match take replace(edit @steps[index], :stroke(@plan)) {
     :stroke(plan) => {
       @follow(plan)
-      false
+      none
     }
-    :new_chip(other) => {
-      @steps[index] = :new_chip(@exchange(other))
-      true
+    :new_chip(other, shown) => {
+      @steps[index] = :new_chip(@exchange(other), showing)
+      shown
     }
   }
 }
@@ -137,8 +141,14 @@ fn Experiment.exchange(edit self, take other: Shelved) -> Shelved {
 
 // Puts the chip away for Undo, and begins another with a clean tile. That runs for some beats, so
 // that there's a pattern to see.
-pub fn Experiment.start_over(edit self, plan: Plan, spacing: Spacing, beats: Int) {
+pub fn Experiment.start_over(
+  edit self,
+  plan: Plan,
+  spacing: Spacing,
+  beats: Int,
+  showing: Showing,
+) {
   earlier = @exchange(Shelved { plan, chip: Chip(plan), spacing, undisturbed_since: 0 })
-  @record(:new_chip(earlier))
+  @record(:new_chip(earlier, showing))
   @run(beats * spacing)
 }

@@ -2,6 +2,7 @@ import ./lattice { Link }
 import ./layouts { Layout }
 
 const stem = Link { first: 81, second: 82 }
+const usual = Showing { row_beats: 24, since: 0 }
 
 fn steady_ladder() -> Experiment {
   var experiment = Experiment(Layout.ladder.plan(), Feed { spacing: 34, glazes: 3 })
@@ -30,10 +31,10 @@ test "a whole stroke is one step to undo and redo, and the chip follows" {
   experiment.finish_stroke(before)
   expect experiment.stem_width() == "pinched"
 
-  expect not experiment.undo()
+  expect experiment.undo(usual) is none
   expect experiment.stem_width() == "plain" and not experiment.can_undo()
 
-  expect not experiment.redo()
+  expect experiment.redo(usual) is none
   expect experiment.stem_width() == "pinched" and not experiment.can_redo()
 }
 
@@ -43,10 +44,10 @@ test "Undo and Redo keep the tile and the drops" {
   experiment.pinch_stem()
   experiment.finish_stroke(before)
 
-  expect not experiment.undo()
+  expect experiment.undo(usual) is none
   expect experiment.chip == chip
 
-  expect not experiment.redo()
+  expect experiment.redo(usual) is none
   expect experiment.chip.tile == chip.tile and experiment.chip.released == chip.released
   expect experiment.chip.drops_afloat() == chip.drops_afloat() > 0
 }
@@ -64,11 +65,11 @@ test "a new spacing or a pinch has the rhythm read afresh, but new glazes don't"
 
 test "starting over cleans the tile, and Undo brings back the old chip" {
   var experiment = steady_ladder()
-  experiment.start_over(Layout.ring.plan(), 40, 5)
+  experiment.start_over(Layout.ring.plan(), 40, 5, usual)
   expect experiment.chip.released == 5 and experiment.chip.tile.marks.is_empty()
   expect experiment.feed == Feed { spacing: 40, glazes: 3 }
 
-  expect experiment.undo()
+  expect experiment.undo(usual) == usual
   expect experiment.plan == Layout.ladder.plan()
   expect experiment.chip == steady_ladder().chip and experiment.rhythm() == :repeats(5)
   expect experiment.feed == Feed { spacing: 34, glazes: 3 }
@@ -77,18 +78,18 @@ test "starting over cleans the tile, and Undo brings back the old chip" {
 test "Undo reaches the latest 200 steps, whether they're strokes or chips" {
   var experiment = Experiment(Plan {}, Feed { spacing: 30, glazes: 3 })
   for beats in 1..=101 {
-    experiment.start_over(Layout.line.plan(), 12, beats)
+    experiment.start_over(Layout.line.plan(), 12, beats, usual)
     before = copy experiment.plan
     experiment.pinch_stem()
     experiment.finish_stroke(before)
   }
 
-  for _ in 0..199 { _ = experiment.undo() }
+  for _ in 0..199 { _ = experiment.undo(usual) }
   expect experiment.chip.released == 2 and experiment.stem_width() == "plain"
-  expect experiment.undo() and not experiment.can_undo()
+  expect experiment.undo(usual) == usual and not experiment.can_undo()
   expect experiment.chip.released == 1 and experiment.stem_width() == "narrow"
 
-  for _ in 0..200 { _ = experiment.redo() }
+  for _ in 0..200 { _ = experiment.redo(usual) }
   expect experiment.chip.released == 101 and experiment.stem_width() == "narrow"
   expect not experiment.can_redo()
 }
@@ -148,17 +149,17 @@ test "however steps are mixed, each chip is just what it would be on its own" (m
         model.add(Point { plate: model.points[model.at].plate, plan })
       }
       :choose(layout) => {
-        experiment.start_over(layout.plan(), layout.spacing, 8)
+        experiment.start_over(layout.plan(), layout.spacing, 8, usual)
         model.plates.push(Plate { chip: Chip(layout.plan()), spacing: layout.spacing })
         model.add(Point { plate: model.plates.size - 1, plan: layout.plan() })
         model.run(8 * layout.spacing)
       }
       :undo => {
-        _ = experiment.undo()
+        _ = experiment.undo(usual)
         model.go_to(model.at - 1)
       }
       :redo => {
-        _ = experiment.redo()
+        _ = experiment.redo(usual)
         model.go_to(model.at + 1)
       }
       :space(spacing) => {

@@ -7,6 +7,10 @@ import ./lattice { Outlet }
 // that the tile's columns still line up after the spacing has been changed.
 pub const beat = 240
 
+// How many beats a row holds. A repeat makes straight columns when a row holds a whole number of
+// its turns.
+pub type RowBeats = Int where 12 <= it <= 60
+
 // A mark has no outlet if its drop was blotted up from a channel that was erased. Its `time`
 // stands still while the pump does, and its `tick` doesn't.
 pub data Mark { drop: Drop, outlet: Outlet?, time: Size, tick: Size = 0 }
