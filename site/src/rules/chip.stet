@@ -20,6 +20,7 @@ pub data Feed { spacing: Spacing, glazes: GlazeCount }
 pub fn Feed.glaze(self, number: Size) -> Glaze { Glaze.all[number % @glazes] }
 
 // `wait` is the ticks that the pump has spent on the next drop, and `now` is on the tile's clock.
+// `last_held` is the number of the latest drop that was due, but had to wait for room at the inlet.
 pub type Chip {
   pub readonly channels: List<Channel> = [],
   pub readonly tile: Tile = Tile {},
@@ -27,6 +28,7 @@ pub type Chip {
   pub readonly now: Size = 0,
   pub readonly ticks: Size = 0,
   wait: Size = 0,
+  last_held: Size? = none,
 }
   // Every drop that has been released is in exactly one place, and there are no others.
   claim every number: Int {
@@ -73,7 +75,7 @@ pub spec fn Chip.matches(self, plan: Plan) -> Bool {
 // channel that's gone are blotted, nothing else is printed, and the other drops and the pump are
 // just as they were.
 pub spec fn Chip.is_edit_of(self, earlier: Chip, plan: Plan) -> Bool {
-  (@released, @wait) == (earlier.released, earlier.wait)
+  (@released, @wait, @last_held) == (earlier.released, earlier.wait, earlier.last_held)
     and (every was in earlier.channels { @has_kept_or_blotted(was, plan) })
     and every i in earlier.tile.marks.size..@tile.marks.size {
       is_fair_blot(@tile.marks[i], earlier.channels, plan)
@@ -103,6 +105,13 @@ pub fn Chip.new(plan: Plan) -> Chip {
 
 // Whether the oil has a way from the inlet to an outlet. The pump waits while it hasn't.
 pub fn Chip.is_flowing(self) -> Bool { fork.way_out(@channels, lattice.inlet) is not none }
+
+// The pump counts as held up until this many drops in a row have been released on time.
+const drops_to_recover = 30
+
+pub fn Chip.is_held_up(self) -> Bool {
+  @last_held is some(number) and @released <= number + drops_to_recover and @is_flowing()
+}
 
 pub fn Chip.drops_afloat(self) -> Int { @channels.sum(channel => channel.riders.size) }
 
@@ -223,7 +232,11 @@ fn Chip.pump(edit self, feed: Feed) {
   next = fork.way_out(@channels, lattice.inlet) else return
   @wait = min(@wait + 1, feed.spacing)
   @now = max(@now, @released * beat + @wait * beat / feed.spacing)
-  if @wait < feed.spacing or @channels[next].room() < 0 { return }
+  if @wait < feed.spacing { return }
+  if @channels[next].room() < 0 {
+    @last_held = @released
+    return
+  }
 
   @channels[next].admit(Drop { number: @released, glaze: feed.glaze(@released) }, 0)
   @released += 1

@@ -76,6 +76,58 @@ test "erasing a channel blots its drops on the tile, and leaves the others afloa
   expect chip.drops_afloat() == 2
 }
 
+// This times the drops from outside the chip, and counts those in a row that weren't late.
+test "the pump is held up from when a drop is late until 30 in a row have been on time" {
+  var chip = Chip(each(Layout.ring, Layout.necklace).plan())
+  var waited = 0, was_late = false, on_time = 30, changes = 0
+  for spacing in [12, 26, 12, 15, 60] {
+    for _ in 0..2000 {
+      (released, was_held_up) = (chip.released, chip.is_held_up())
+      chip.run(1, spacing: spacing)
+      waited += 1
+      if chip.released > released {
+        if not was_late { on_time += 1 }
+        (waited, was_late) = (0, false)
+      } else if waited >= spacing {
+        (on_time, was_late) = (0, true)
+      }
+
+      expect chip.is_held_up() == (on_time < 30)
+      if chip.is_held_up() != was_held_up { changes += 1 }
+    }
+  }
+
+  expect changes >= 2
+}
+
+test "waiting for a way out isn't being held up, however near the last drop is to the inlet" {
+  var chip = Chip(straight())
+  chip.run(120 + each(0..12), spacing: 12)
+  for plan in [plan_of([(0, 6, `------------`)]), straight()] {
+    chip.follow(plan)
+    for _ in 0..100 {
+      chip.run(1, spacing: 12)
+      expect not chip.is_held_up()
+    }
+  }
+
+  expect chip.released > 15
+}
+
+test "a pump that's held up isn't called so while the way is cut, and is again once it's mended" {
+  var chip = Chip(Layout.ring.plan())
+  chip.run(700, spacing: 12)
+  expect chip.is_held_up()
+
+  var cut = Layout.ring.plan()
+  cut.erase(Link { first: 93, second: 94 })
+  chip.follow(cut)
+  expect not chip.is_flowing() and not chip.is_held_up()
+
+  chip.follow(Layout.ring.plan())
+  expect chip.is_held_up()
+}
+
 // Draws, erases or resizes a random link, but spares the row that joins the inlet to an outlet.
 fn meddle(edit plan: Plan, edit rng: random.Rng) {
   peg: Peg = rng.below(lattice.peg_count)
