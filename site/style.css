@@ -44,11 +44,15 @@ canvas:not(:focus-visible) + .keys { display: none; }
 .latest { position: absolute; right: 1.5rem; bottom: 0; }
 
 /* Their height mustn't depend on their words, or the plate would move in the middle of a stroke. */
-.captions { flex-wrap: nowrap; white-space: nowrap; }
+.captions { align-items: baseline; flex-wrap: nowrap; white-space: nowrap; }
 .hint { max-width: 100%; overflow: hidden; text-overflow: ellipsis; }
 
 .reading { display: flex; align-items: baseline; gap: 0 1rem; font-variant-numeric: tabular-nums; }
 .reading strong { font: 500 1.15rem var(--font-heading); color: #f0c36d; }
+
+/* The notice stands over the rhythm's name, in a margin that's always there. */
+.captions .reading { position: relative; margin-top: 1rem; }
+.notice { position: absolute; bottom: 100%; font-size: 0.9rem; font-style: normal; line-height: 1rem; color: #ff9d85; white-space: nowrap; pointer-events: none; }
 
 .tools { display: flex; align-items: center; gap: 0.25rem; }
 

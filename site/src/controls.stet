@@ -152,6 +152,9 @@ pub view Reading() {
         "No way to an outlet"
       }
     </strong>
+    <em class="notice" role="status">
+      if studio.experiment.chip.is_held_up() { "Pump held up by the queue" }
+    </em>
     <span>
       "{@released.with_commas()} released = {@afloat} in channels + {@printed.with_commas()} printed"
     </span>

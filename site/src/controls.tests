@@ -1,5 +1,7 @@
-import test_tabs { BrowserTab, css, open_tab }
-import ./looking { dials, grid, open_page, point_at, stroke, tally, verdict, wait_unseen }
+import test_tabs { BoundingBox, BrowserTab, css, open_tab, wait }
+import ./looking {
+  dials, erase_inlet_link, grid, open_page, point_at, stroke, tally, verdict, wait_unseen,
+}
 
 with test_tabs
 
@@ -155,5 +157,104 @@ test "at any width, the canvas keeps its size whatever the captions say" {
   for button in ["Line", "Widen", "Ladder", "Erase"] {
     tab.click(button)
     expect canvas_heights(tab) == heights
+  }
+}
+
+const notice = "Pump held up by the queue"
+
+// Frames are few, so that the waits are quick.
+fn crowded(layout: Str) -> BrowserTab {
+  tab = open_page(width: 640, height: 480)
+  tab.set_frame_rate(20)
+  tab.set_gpu_drawing(false)
+  tab.click(layout)
+  tab.type("Spacing", "12")
+  tab
+}
+
+test "the pump's notice comes when Loop's queue reaches the inlet, and goes 30 drops after it" {
+  set_time_limit(5m)
+  tab = crowded("Loop")
+  tab.click("1×")
+  wait(8s)
+  expect not tab.is_visible(notice)
+
+  wait(2s)
+  tab.click("20×")
+  for _ in 0..50 {
+    expect tab.is_visible(notice)
+    wait(50ms)
+  }
+
+  tab.click("1×")
+  tab.type("Spacing", "26")
+  wait(11s)
+  expect tab.is_visible(notice)
+
+  wait(3s)
+  expect not tab.is_visible(notice)
+}
+
+test "Line never holds the pump up, even when it has had to wait for a way out" {
+  set_time_limit(5m)
+  tab = crowded("Line")
+  tab.click("20×")
+  always(
+    () => not tab.is_visible(notice),
+    () => {
+      wait(6s)
+      erase_inlet_link(tab)
+      wait(250ms)
+      expect verdict(tab) == ["No way to an outlet"]
+
+      tab.click("Undo")
+      wait(250ms)
+    },
+  )
+
+  expect tally(tab).starts_with("1,3")
+}
+
+fn held_up() -> BrowserTab {
+  tab = crowded("Loop")
+  tab.click("20×")
+  wait(1s)
+  tab.click("Pause")
+  expect tab.is_visible(notice)
+  tab
+}
+
+test "the notice belongs to its chip, and gives way to No way to an outlet" {
+  set_time_limit(5m)
+  tab = held_up()
+  tab.click("Line")
+  expect not tab.is_visible(notice)
+
+  tab.click("Undo")
+  expect tab.is_visible(notice)
+
+  erase_inlet_link(tab)
+  expect verdict(tab) == ["No way to an outlet"] and not tab.is_visible(notice)
+}
+
+test "at any width, the notice can be read beside the rhythm's name, and doesn't move the plate" {
+  set_time_limit(5m)
+  tab = held_up()
+  var canvases = List<(Int, BoundingBox)>()
+  for width in [320, 390, 700, 701, 940, 941, 1280] {
+    tab.resize(width, 800)
+    (box, name) = (tab.bounding_box(css(".notice")), tab.bounding_box(css(".reading strong")))
+    expect box.x >= 0.0 and box.x + box.width <= F64(width) and box.width > 160.0
+    expect (name.y - box.y - box.height).abs() < 4.0 and (name.x - box.x).abs() < 30.0
+    expect tab.bounding_boxes(css("canvas, .hint, .reading *:not(.notice)"))
+      .all(other => not other.overlaps(box))
+    canvases.push((width, tab.bounding_box(css("canvas"))))
+  }
+
+  tab.click("Line")
+  expect not tab.is_visible(notice)
+  for (width, canvas) in canvases {
+    tab.resize(width, 800)
+    expect tab.bounding_box(css("canvas")) == canvas
   }
 }
