@@ -1,5 +1,6 @@
 // One link's worth of channel, and the drops in it. Other modules can change a Channel only by the
 // methods here, none of which lets a drop pass another.
+import json { Json }
 import ./lattice { Link, Peg }
 
 // Every channel is this long, and drops keep their centers at least `gap` apart.
@@ -25,6 +26,8 @@ pub table Width | bore: Int {
   plain         | 100
   wide          | 130
 }
+
+pub Width is Json
 
 pub type Glaze = cobalt | coral | saffron | jade | plum
 

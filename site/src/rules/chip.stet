@@ -1,5 +1,6 @@
 // The chip: its channels, the pump that feeds them, and the tile that they print on. Other modules
 // can change it only by `tick` and `follow`, so its claims hold whatever they do.
+import json { Json }
 import ./channel { Channel, Drop, Glaze, Position, gap, top_pace }
 import ./fork
 import ./lattice { Outlet, Peg }
@@ -15,6 +16,7 @@ part proofs/chip
 pub type Spacing = Int where 12 <= it <= 72
 pub type GlazeCount = Int where 1 <= it <= 5
 pub data Feed { spacing: Spacing, glazes: GlazeCount }
+pub Feed is Json
 
 // The glaze of the drop with this number.
 pub fn Feed.glaze(self, number: Size) -> Glaze { Glaze.all[number % @glazes] }

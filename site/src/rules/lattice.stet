@@ -1,5 +1,6 @@
 // The pegs that channels are drawn between. They stand in a lattice of triangles, so every link
 // between neighbors is the same length, and no two links can cross.
+import json { Json }
 
 // A column is half a link wide, so a row has a peg in every other column.
 pub const columns = 27
@@ -38,6 +39,7 @@ pub fn neighbors(peg: Peg) -> List<Peg> {
 
 // The place for a channel, which is the same whichever end it was drawn from.
 pub data Link { first: Peg, second: Peg } where first < second
+pub Link is Json
 
 pub fn link_between(a: Peg, b: Peg) -> Link? {
   if a == b or not are_neighbors(a, b) { return none }

@@ -1,0 +1,54 @@
+import ./plan { Plan }
+import ./surprise
+
+const good = `{"widths":[[{"first":81,"second":82},"narrow"],[{"first":68,"second":81},"plain"]],"feed":{"spacing":36,"glazes":5},"wanders":false}`
+
+test "a save is written and read in this form" {
+  var plan = Plan {}
+  plan.trace(0, 6, `-<`)
+  plan.trace(0, 6, `/`)
+  drawing = Drawing { widths: plan.widths, feed: Feed { spacing: 36, glazes: 5 }, wanders: false }
+  expect drawing.text() == good and read(good) == drawing
+}
+
+// A tick goes through the channels in the order that they were drawn.
+test "a drawing reads back with its links in order" (seed: u32, feed: Feed, wanders: Bool) {
+  for plan in [surprise.plan(seed), Plan {}] {
+    drawing = Drawing { widths: plan.widths, feed, wanders }
+    expect read(drawing.text()) == drawing
+    expect read(drawing.text())?.widths.keys() == plan.widths.keys()
+  }
+}
+
+test "a save that's cut short anywhere can't be read" {
+  expect read(good.first_bytes(each(0..good.size))) is none
+}
+
+test "one impossible or missing part spoils the whole save" {
+  (part, damage) = each(
+    (`"spacing":36`, `"spacing":73`),
+    (`"spacing":36`, `"spacing":11`),
+    (`"spacing":36`, `"spacing":36.5`),
+    (`"spacing":36,`, ""),
+    (`"glazes":5`, `"glazes":0`),
+    (`"glazes":5`, `"glazes":6`),
+    (`false`, `null`),
+    (`,"wanders":false`, ""),
+    (`"widths"`, `"other"`),
+    (`"widths"`, `"widths":null,"other"`),
+    (`"narrow"`, `"vast"`),
+    (`"second":82`, `"second":83`),
+    (`"second":82`, `"second":81`),
+    (`"first":81,"second":82`, `"first":82,"second":81`),
+    (`"first":81,"second":82`, `"first":80,"second":81`),
+    (`"first":81,"second":82`, `"first":175,"second":176`),
+    (`"first":81,"second":82`, `"first":-1,"second":0`),
+    (`"first":81,"second":82`, `"first":68,"second":81`),
+  )
+  expect good.contains(part) and read(good.replace(part, damage)) is none
+}
+
+test "nonsense can't be read, however deep it goes" {
+  expect read(each("nonsense", "null", "\{}", "[]", "0")) is none
+  expect read(`{"other":` + "[".repeat(1_000_000)) is none
+}
