@@ -2,6 +2,7 @@
 import ./chimes
 import ./picture/sheet
 import ./rules/chip { Chip, Feed, GlazeCount, Spacing }
+import ./rules/drawing { Drawing }
 import ./rules/experiment { Experiment, Showing }
 import ./rules/lattice { Outlet }
 import ./rules/layouts { Layout }
@@ -9,6 +10,7 @@ import ./rules/plan { Plan }
 import ./rules/rhythm { Rhythm }
 import ./rules/surprise
 import ./rules/tile { RowBeats, beat }
+import ./saving
 
 pub const ticks_per_second = 60
 
@@ -21,7 +23,16 @@ pub table Speed | times: Int {
   rush          | 20
 }
 
-pub var experiment = opening()
+const usual_drawing = Drawing {
+  widths: Layout.delta.plan().widths,
+  feed: Feed { spacing: Layout.delta.spacing, glazes: 3 },
+  wanders: true,
+}
+
+// The drawing as the page opened on it, or as a person last changed it here.
+var kept: Drawing = saving.load() else usual_drawing
+
+pub var experiment = opening(drawn: @kept)
 pub var rhythm: Rhythm = @experiment.rhythm()
 pub var speed = Speed.normal
 pub var is_paused = Window.matches_media("(prefers-reduced-motion: reduce)")
@@ -31,7 +42,7 @@ pub var row_beats: RowBeats = sheet.fitting(@rhythm) else sheet.usual_row
 pub var fits_rows = true
 
 // While `wanders` is on, the spacing is nudged now and then, so that there's something new to see.
-pub var wanders = true
+pub var wanders: Bool = @kept.wanders
 var on_show_since: Int = @experiment.chip.released
 
 // How far the tile has been scrolled into the past.
@@ -41,8 +52,8 @@ pub var rows_back = 0.0
 // that jitter in the frames' times doesn't make them run none and two by turns.
 var unspent = 0.5
 
-pub fn opening() -> Experiment {
-  var first = Experiment(Layout.delta.plan(), Feed { spacing: Layout.delta.spacing, glazes: 3 })
+pub fn opening(drawn: Drawing = usual_drawing) -> Experiment {
+  var first = Experiment(Plan { widths: drawn.widths }, drawn.feed)
   first.run(head_start(first.plan) * first.feed.spacing)
   first
 }
@@ -60,6 +71,9 @@ fn head_start(plan: Plan) -> Int {
 pub fn advance(seconds: F64) -> Int {
   // However long the page is left to run, it keeps its chip and its tile.
   claim Chip.new never called
+
+  // Wander's nudges save nothing, so a tab that's left running can't overwrite another's work.
+  claim never uses Storage
 
   if @is_paused { return 0 }
 
@@ -93,10 +107,22 @@ fn wander() {
   read_rhythm()
 }
 
+// This leaves out any stroke that's still under way.
+fn save_dials() {
+  (@kept.feed, @kept.wanders) = (@experiment.feed, @wanders)
+  saving.save(@kept)
+}
+
+fn save_step() {
+  @kept.widths = @experiment.plan.widths
+  save_dials()
+}
+
 pub fn load(plan: Plan, spacing: Spacing) {
   @experiment.start_over(plan, spacing, head_start(plan), showing())
   show_chip(Showing { row_beats: sheet.usual_row, since: @experiment.chip.released })
   read_rhythm()
+  save_step()
 }
 
 fn showing() -> Showing { Showing { row_beats: @row_beats, since: @on_show_since } }
@@ -115,16 +141,23 @@ pub fn redraw(plan: Plan) {
   read_rhythm()
 }
 
-pub fn finish_stroke(before: Plan) { @experiment.finish_stroke(before) }
+pub fn finish_stroke(before: Plan) {
+  @experiment.finish_stroke(before)
+  if before != @experiment.plan { save_step() }
+}
 
 pub fn undo() {
+  if not @experiment.can_undo() { return }
   if @experiment.undo(showing()) is some(shown) { show_chip(shown) }
   read_rhythm()
+  save_step()
 }
 
 pub fn redo() {
+  if not @experiment.can_redo() { return }
   if @experiment.redo(showing()) is some(shown) { show_chip(shown) }
   read_rhythm()
+  save_step()
 }
 
 pub fn toggle_pause() { @is_paused = not @is_paused }
@@ -134,11 +167,18 @@ pub fn set_spacing(spacing: Spacing) {
   @experiment.set_spacing(spacing)
   @wanders = false
   read_rhythm()
+  save_dials()
 }
 
-pub fn toggle_wander() { @wanders = not @wanders }
+pub fn toggle_wander() {
+  @wanders = not @wanders
+  save_dials()
+}
 
-pub fn set_glazes(glazes: GlazeCount) { @experiment.set_glazes(glazes) }
+pub fn set_glazes(glazes: GlazeCount) {
+  @experiment.set_glazes(glazes)
+  save_dials()
+}
 
 pub fn set_row_beats(beats: RowBeats) { (@row_beats, @fits_rows) = (beats, false) }
 

@@ -1,0 +1,158 @@
+import test_tabs { BrowserTab, css, open_blank_tab, open_tab, wait }
+import ./looking {
+  dials, erase_inlet_link, grid, layout_shown, open_page, point_at, stroke, tally, verdict,
+}
+import ./rules/layouts { Layout }
+
+with test_tabs
+
+fn saved(tab: BrowserTab) -> Drawing? { drawing.read(try tab.stored(:local, key)) }
+
+fn is_on_delta(tab: BrowserTab) -> Bool {
+  layout_shown(tab) == ["Delta"]
+    and dials(tab) == ["0.70 s", "3", "26 drops"]
+    and tab.attribute("Wander", "aria-pressed") == "true"
+    and tally(tab) == "300 released = 26 in channels + 274 printed"
+}
+
+fn press_keys(tab: BrowserTab, keys: Str) {
+  tab.focus(css("canvas"))
+  for name in keys.split(' ') { tab.press(name) }
+}
+
+test "a reload brings back the channels, their widths and the dials, with a fresh tile" {
+  tab = open_tab("/")
+  tab.click("Line")
+  press_keys(tab, "p right shift+right")
+  tab.type("Spacing", "36")
+  tab.type("Glazes", "5")
+  tab.reload()
+  expect dials(tab)[..2] == ["0.60 s", "5"] and tab.attribute("Wander", "aria-pressed") == "false"
+  expect tally(tab) == "700 released = 8 in channels + 692 printed"
+  expect tab.is_disabled("Undo") and tab.is_disabled("Redo")
+
+  // Widening just that link by one step gives Line again.
+  press_keys(tab, "w right shift+right left left")
+  expect layout_shown(tab) == ["Line"]
+
+  tab.click("Undo")
+  erase_inlet_link(tab)
+  tab.reload()
+  expect verdict(tab) == ["No way to an outlet"]
+  expect tally(tab) == "0 released = 0 in channels + 0 printed"
+
+  press_keys(tab, "shift+right w shift+right")
+  expect layout_shown(tab) == ["Line"]
+}
+
+test "an empty drawing comes back empty" {
+  tab = open_tab("/")
+  tab.click("Line")
+  press_keys(tab, "e" + " shift+right".repeat(13))
+  tab.reload()
+  expect tally(tab) == "0 released = 0 in channels + 0 printed"
+
+  press_keys(tab, "shift+right" + " shift+right".repeat(12))
+  expect layout_shown(tab) == ["Line"]
+}
+
+fn settings(tab: BrowserTab) -> List<Text> {
+  layout_shown(tab) + dials(tab)[..2] + tab.texts(css(".dials [aria-pressed=true]"))
+}
+
+test "each change that a person makes is saved at once" {
+  set_time_limit(2m)
+  tab = open_tab("/")
+  for button in ["Ladder", "Loop", "Undo"] { tab.click(button) }
+  before = settings(tab)
+  match each("Undo", "Redo", "Necklace", "Surprise", "Wander", "Spacing", "Glazes") {
+    "Spacing" => tab.type("Spacing", "50")
+    "Glazes" => tab.type("Glazes", "1")
+    button => tab.click(button)
+  }
+
+  after = settings(tab)
+  tab.reload()
+  expect settings(tab) == after and after != before
+}
+
+test "a stroke is saved when it ends, and not before, even if a dial is turned meanwhile" {
+  tab = open_tab("/")
+  point_at(tab, grid(0, 0))
+  tab.pointer_down()
+  point_at(tab, grid(4, 0))
+  expect tab.stored(:local, key) is none
+
+  tab.press_in("Wander", "enter")
+  expect saved(tab)?.widths == Layout.delta.plan().widths and saved(tab)?.wanders == false
+
+  tab.pointer_up()
+  expect saved(tab)?.widths.size == Layout.delta.plan().widths.size + 2
+}
+
+test "the tab that was changed last wins, and what changes nothing saves nothing" {
+  set_time_limit(2m)
+  (first, second) = (open_tab("/"), open_tab("/"))
+  second.click("Loop")
+  stroke(first, [grid(0, 0)])
+  press_keys(first, "ctrl+z ctrl+shift+z shift+right pageup")
+  for button in ["Fit", "4×", "Pause", "Erase"] { first.click(button) }
+  first.type("Row", "26")
+  expect is_on_delta(first) and layout_shown(open_tab("/")) == ["Loop"]
+
+  first.type("Glazes", "2")
+  expect settings(second) == ["Loop", "0.43 s", "3", "Wander", "Fit"]
+  expect settings(open_tab("/")) == ["Delta", "0.70 s", "2", "Wander", "Fit"]
+}
+
+test "a tab that's left to wander doesn't overwrite another's work" {
+  set_time_limit(5m)
+  first = open_page(width: 640, height: 480)
+  first.set_frame_rate(20)
+  first.set_gpu_drawing(false)
+  first.click("20×")
+  second = open_tab("/")
+  second.click("Loop")
+  second.close()
+  expect dials(first)[0] == "0.70 s"
+
+  wait(3500ms)
+  expect dials(first)[0] != "0.70 s" and layout_shown(first) == ["Delta"]
+
+  third = open_tab("/")
+  expect layout_shown(third) == ["Loop"] and dials(third)[0] == "0.43 s"
+  expect tally(third) == "700 released = 24 in channels + 676 printed"
+}
+
+test "a spoiled save opens on Delta, and a stroke made then outlasts a reload" {
+  set_time_limit(2m)
+  tab = open_tab("/")
+  tab.click("Line")
+  good = tab.stored(:local, key) else panic("Line wasn't saved")
+  spoiled = each(
+    "nonsense",
+    good.first_bytes(good.size / 2),
+    good.replace(`"spacing":30`, `"spacing":73`),
+    good.replace(`"second":82`, `"second":120`),
+  )
+  tab.store(:local, key, spoiled)
+  tab.reload()
+  expect is_on_delta(tab)
+
+  erase_inlet_link(tab)
+  tab.reload()
+  expect verdict(tab) == ["No way to an outlet"] and dials(tab)[0] == "0.70 s"
+}
+
+test "the page works while the browser stores nothing, and saves again once it can" {
+  tab = open_blank_tab()
+  tab.set_storage_full(true)
+  tab.visit("/")
+  for button in ["Line", "Loop", "Undo"] { tab.click(button) }
+  expect layout_shown(tab) == ["Line"] and tab.stored(:local, key) is none
+
+  tab.set_storage_full(false)
+  tab.click("Wander")
+  tab.reload()
+  expect layout_shown(tab) == ["Line"]
+}
