@@ -1,3 +1,6 @@
+import random
+import ./chip { Chip }
+import ./lattice { Peg }
 import ./plan { Plan }
 import ./surprise
 
@@ -51,4 +54,23 @@ test "one impossible or missing part spoils the whole save" {
 test "nonsense can't be read, however deep it goes" {
   expect read(each("nonsense", "null", "\{}", "[]", "0")) is none
   expect read(`{"other":` + "[".repeat(1_000_000)) is none
+}
+
+// Unlike the tangles in chip.tests, these may be sealed, or have no link at the inlet.
+test "a chip runs on any drawing that can be read" (seed: u32, feed: Feed) {
+  set_time_limit(2m)
+  var rng = random.new(seed), plan = Plan {}
+  for _ in 0..rng.below(1200) {
+    peg: Peg = rng.below(lattice.peg_count)
+    around = lattice.neighbors(peg)
+    link = lattice.link_between(peg, around[rng.below(around.size)]) else panic("they're neighbors")
+    plan.widths[link] = Width.all[rng.below(Width.all.size)]
+  }
+
+  drawing = read(Drawing { widths: plan.widths, feed, wanders: true }.text())
+    else panic("it could be drawn")
+  var chip = Chip(Plan { widths: drawing.widths })
+  for _ in 0..400 { chip.tick(drawing.feed) }
+  expect chip.released == chip.drops_afloat() + chip.tile.marks.size
+  expect (chip.released > 0) == chip.is_flowing()
 }
