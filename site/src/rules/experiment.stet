@@ -42,6 +42,54 @@ pub type Experiment {
     @chip.is_edit_of(old @chip, @plan)
   }
 
+  // Nothing happens to a chip while it's put away, and the glazes stay as they're set.
+  claim every pub method except [finish_stroke, undo, redo, start_over] {
+    identical(@steps, old @steps) and @done == old @done
+  }
+  claim every method except [set_glazes] { @feed.glazes == old @feed.glazes }
+
+  // Only a new step can lose a chip, or any of its drops and marks.
+  claim every pub method except [finish_stroke, start_over] {
+    @still_has(old @chip) and every step in old @steps {
+      if step is :new_chip(other, _) { @still_has(other.chip) }
+    }
+  }
+
+spec fn Experiment.still_has(self, earlier: Chip) -> Bool {
+  @chip.carries_on_from(earlier) or any step in @steps {
+    step is :new_chip(other, _) and other.chip.carries_on_from(earlier)
+  }
+}
+
+spec fn Experiment.has_on_plate(self, other: Shelved) -> Bool {
+  identical(@plan, other.plan)
+    and identical(@chip, other.chip)
+    and (@feed.spacing, @undisturbed_since) == (other.spacing, other.undisturbed_since)
+}
+
+// Whether there's one new step since `was`. It follows the latest 199 of those that Undo had, and
+// Redo has none.
+spec fn Experiment.has_one_more_step(self, was: Experiment) -> Bool {
+  @done == @steps.size == min(was.done + 1, 200)
+    and every i in 0..@done - 1 { identical(@steps[i], was.steps[i + was.done + 1 - @done]) }
+}
+
+// Whether the plate and one step have changed sides since `was`, and no other step has changed.
+spec fn Experiment.has_crossed(self, was: Experiment, index: Int) -> Bool {
+  @steps.size == was.steps.size
+    and (every i, step in @steps { i == index or identical(step, was.steps[i]) })
+    and match (was.steps.get(index), @steps.get(index)) {
+      (some(:stroke(wanted)), some(:stroke(left))) => identical(@plan, wanted)
+        and identical(left, was.plan)
+        and @feed == was.feed
+        and @chip.carries_on_from(was.chip)
+        and @chip.is_edit_of(was.chip, @plan)
+      (some(:new_chip(wanted, _)), some(:new_chip(left, _))) =>
+        @has_on_plate(wanted) and was.has_on_plate(left)
+      else => false
+    }
+}
+
 pub fn Experiment.new(plan: Plan, feed: Feed) -> Experiment {
   Experiment { plan, chip: Chip(plan), feed }
 }
@@ -81,6 +129,12 @@ pub fn Experiment.redraw(edit self, take plan: Plan) {
 
 // Makes all that has changed since the plan was `before` into one step for Undo.
 pub fn Experiment.finish_stroke(edit self, take before: Plan) {
+  claim if before == @plan {
+    identical(self, old self)
+  } else {
+    @has_one_more_step(old self) and @steps.last() == :stroke(before)
+  }
+
   if before != @plan { @record(:stroke(before)) }
 }
 
@@ -96,12 +150,24 @@ pub fn Experiment.can_redo(self) -> Bool { @done < @steps.size }
 
 // If these bring back another chip, they keep `showing` with this one, and return the other's.
 pub fn Experiment.undo(edit self, showing: Showing) -> Showing? {
+  claim if old @done == 0 {
+    identical(self, old self)
+  } else {
+    @done == old @done - 1 and @has_crossed(old self, @done)
+  }
+
   if not @can_undo() { return none }
   @done -= 1
   @cross(@done, showing)
 }
 
 pub fn Experiment.redo(edit self, showing: Showing) -> Showing? {
+  claim if old @done == old @steps.size {
+    identical(self, old self)
+  } else {
+    @done == old @done + 1 and @has_crossed(old self, old @done)
+  }
+
   if not @can_redo() { return none }
   @done += 1
   @cross(@done - 1, showing)
@@ -148,6 +214,10 @@ pub fn Experiment.start_over(
   beats: Int,
   showing: Showing,
 ) {
+  claim identical(@plan, plan) and @feed.spacing == spacing
+  claim @has_one_more_step(old self)
+  claim @steps.last() is some(:new_chip(left, _)) and (old self).has_on_plate(left)
+
   earlier = @exchange(Shelved { plan, chip: Chip(plan), spacing, undisturbed_since: 0 })
   @record(:new_chip(earlier, showing))
   @run(beats * spacing)
