@@ -98,7 +98,7 @@ spec fn is_fair_blot(mark: Mark, before: [Channel], plan: Plan) -> Bool {
 }
 
 pub fn Chip.new(plan: Plan) -> Chip {
-  claim result.matches(plan)
+  claim result.matches(plan) and result.last_held is none
 
   var chip = Chip {}
   chip.follow(plan)
@@ -112,6 +112,9 @@ pub fn Chip.is_flowing(self) -> Bool { fork.way_out(@channels, lattice.inlet) is
 const drops_to_recover = 30
 
 pub fn Chip.is_held_up(self) -> Bool {
+  // The drops after the one that was held have all been on time.
+  claim result == (@is_flowing() and @last_held is some(held) and @released - (held + 1) < 30)
+
   @last_held is some(number) and @released <= number + drops_to_recover and @is_flowing()
 }
 
@@ -126,6 +129,7 @@ pub fn Chip.tick(edit self, feed: Feed) {
   // Drops are released one at a time, and never sooner than the spacing says.
   claim has_kept_the_spacing(old self, self, feed)
   claim is_on_time(old self, self, feed)
+  claim has_noted_any_wait(old self, self, feed)
 
   spec start = self
   @ticks += 1
@@ -161,6 +165,15 @@ spec fn is_on_time(before: Chip, after: Chip, feed: Feed) -> Bool {
           or (after.channels.get(i) is some(branch)
             and any rider in branch.riders { branch.distance(lattice.inlet, rider) < gap }))
     }
+  }
+}
+
+// A drop is held up just when it's due, oil leaves the inlet, and yet it isn't released.
+spec fn has_noted_any_wait(before: Chip, after: Chip, feed: Feed) -> Bool {
+  if before.is_flowing() and before.wait + 1 >= feed.spacing and after.released == before.released {
+    after.last_held == before.released
+  } else {
+    after.last_held == before.last_held
   }
 }
 
