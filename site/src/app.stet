@@ -15,6 +15,9 @@ import ./studio
 claim never uses Chip.new except [controls.Layouts, hand.invent, studio.opening]
 claim never uses hand.invent except [controls.Layouts, help.hear]
 
+// Only the page's handlers save, so a tab that's left running can't overwrite another's work.
+claim never uses Storage.set except [Page]
+
 var screen: HTMLCanvasElement? = none
 var has_gpu: Bool? = none
 
