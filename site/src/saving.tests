@@ -56,6 +56,16 @@ test "an empty drawing comes back empty" {
   expect layout_shown(tab) == ["Line"]
 }
 
+test "the pump's notice counts the run that a chip had before the page opened" {
+  tab = open_tab("/")
+  tab.click("Loop")
+  tab.type("Spacing", "12")
+  expect not tab.is_visible("Pump held up by the queue")
+
+  tab.reload()
+  expect tab.is_visible("Pump held up by the queue")
+}
+
 fn settings(tab: BrowserTab) -> List<Text> {
   layout_shown(tab) + dials(tab)[..2] + tab.texts(css(".dials [aria-pressed=true]"))
 }
