@@ -1,5 +1,5 @@
-// A drawing of channels, with no oil or drops in it. This is what a person edits, and what Undo
-// brings back.
+// A drawing of channels, with no oil or drops in it. This is what a person edits, and what undoing
+// a stroke brings back.
 import ./channel { Width }
 import ./lattice { Link, Peg }
 
