@@ -35,6 +35,10 @@ pub type Glaze = cobalt | coral | saffron | jade | plum
 pub data Drop { number: Size, glaze: Glaze }
 pub data Rider { drop: Drop, at: Position }
 
+pub fn Drop.reglazed(self, glaze_of: fn(Size) -> Glaze) -> Drop {
+  Drop { number: @number, glaze: glaze_of(@number) }
+}
+
 // A channel always faces the way that its oil runs, and its first rider is the furthest along.
 pub type Channel {
   pub readonly from: Peg,
@@ -189,4 +193,10 @@ pub fn Channel.let_out(edit self) -> Drop {
   claim old @riders == [Rider { drop: result, at: length }] + @riders
 
   @riders.remove(0).drop
+}
+
+// The same channel, with each drop in the glaze that's given for its number.
+pub fn Channel.reglazed(self, glaze_of: fn(Size) -> Glaze) -> Channel {
+  riders = @riders.map(rider => Rider { ..rider, drop: rider.drop.reglazed(glaze_of) })
+  Channel { ..self, riders }
 }

@@ -105,6 +105,14 @@ pub fn Chip.new(plan: Plan) -> Chip {
   chip
 }
 
+// The glazes all flow alike, so this is the chip that the same run would have made in the feed's.
+pub fn Chip.reglazed(self, feed: Feed) -> Chip {
+  channels = @channels.map(channel => channel.reglazed(number => feed.glaze(number)))
+  marks =
+    @tile.marks.map(mark => Mark { ..mark, drop: mark.drop.reglazed(number => feed.glaze(number)) })
+  Chip { ..self, channels, tile: Tile { marks } }
+}
+
 // Whether the oil has a way from the inlet to an outlet. The pump waits while it hasn't.
 pub fn Chip.is_flowing(self) -> Bool { fork.way_out(@channels, lattice.inlet) is not none }
 

@@ -347,3 +347,18 @@ test "no drop waits at a junction while a stream of later ones goes through" (se
 
 // Here the oil at one junction keeps all but stopping.
 expect most_overtaken(1565397324) <= 5
+
+test "a chip that's reglazed is just the one that would have run in those glazes" (
+  seed: u32,
+  feed: Feed,
+  glazes: GlazeCount,
+) {
+  (plan, other) = (surprise.plan(seed), Feed { ..feed, glazes })
+  var chip = Chip(plan), model = Chip(plan)
+  while chip.tile.marks.size < 6 {
+    chip.tick(feed)
+    model.tick(other)
+  }
+
+  expect chip.reglazed(other) == model
+}
