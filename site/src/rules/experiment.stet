@@ -1,7 +1,8 @@
-// A chip as a person works on it: the plan that it follows, its feed, and the steps to undo.
+// A chip as a person works on it: its plan, its feed, the plan's survey, and the steps to undo.
 import ./chip { Chip, Feed, GlazeCount, Spacing }
 import ./plan { Plan }
 import ./rhythm { Rhythm }
+import ./survey { Survey, Trial }
 import ./tile { RowBeats }
 
 const max_steps = 200
@@ -22,6 +23,7 @@ pub type Experiment {
   pub readonly plan: Plan,
   pub readonly chip: Chip,
   pub readonly feed: Feed,
+  pub readonly survey: Survey,
   steps: List<Step> = [],
   done: Size = 0,
   undisturbed_since: Size = 0,
@@ -32,24 +34,27 @@ pub type Experiment {
   claim @chip.matches(@plan)
   claim every pub method except [redraw, undo, redo, start_over] { identical(@plan, old @plan) }
 
+  // The survey is about the channels that are on the plate.
+  claim @survey.plan == @plan
+
   // The chip on the plate loses no drop or mark, unless it's exchanged for another.
-  claim every method except [start_over, undo, redo, cross, exchange] {
+  claim every method except [start_over, choose, undo, redo, cross, exchange] {
     @chip.carries_on_from(old @chip)
   }
 
   // Only running moves a drop. Anything else blots just those in the channels that it erases.
-  claim every method except [run, start_over, undo, redo, cross, exchange] {
+  claim every method except [run, start_over, choose, undo, redo, cross, exchange] {
     @chip.is_edit_of(old @chip, @plan)
   }
 
   // Nothing happens to a chip while it's put away, and the glazes stay as they're set.
-  claim every pub method except [finish_stroke, undo, redo, start_over] {
+  claim every pub method except [finish_stroke, undo, redo, start_over, choose] {
     identical(@steps, old @steps) and @done == old @done
   }
   claim every method except [set_glazes] { @feed.glazes == old @feed.glazes }
 
   // Only a new step can lose a chip, or any of its drops and marks.
-  claim every pub method except [finish_stroke, start_over] {
+  claim every pub method except [finish_stroke, start_over, choose] {
     @still_has(old @chip) and every step in old @steps {
       if step is :new_chip(other, _) { @still_has(other.chip) }
     }
@@ -91,7 +96,7 @@ spec fn Experiment.has_crossed(self, was: Experiment, index: Int) -> Bool {
 }
 
 pub fn Experiment.new(plan: Plan, feed: Feed) -> Experiment {
-  Experiment { plan, chip: Chip(plan), feed }
+  Experiment { plan, chip: Chip(plan), feed, survey: Survey(plan) }
 }
 
 pub fn Experiment.run(edit self, ticks: Int) {
@@ -190,6 +195,7 @@ fn Experiment.cross(edit self, index: Size, showing: Showing) -> Showing? {
 
 fn Experiment.follow(edit self, take plan: Plan) {
   @chip.follow(plan)
+  @survey.follow(plan)
   @plan = plan
   @undisturbed_since = @chip.released
 }
@@ -197,6 +203,7 @@ fn Experiment.follow(edit self, take plan: Plan) {
 // Puts another chip on the plate, and returns the one that was there.
 fn Experiment.exchange(edit self, take other: Shelved) -> Shelved {
   Shelved { plan, chip, spacing, undisturbed_since } = take other
+  @survey.follow(plan)
   Shelved {
     plan: replace(edit @plan, plan),
     chip: replace(edit @chip, chip),
@@ -221,4 +228,15 @@ pub fn Experiment.start_over(
   earlier = @exchange(Shelved { plan, chip: Chip(plan), spacing, undisturbed_since: 0 })
   @record(:new_chip(earlier, showing))
   @run(beats * spacing)
+}
+
+pub fn Experiment.add_trial(edit self, take trial: Trial) { @survey.add(trial) }
+
+// Puts the chip away for Undo, and a finished trial's on the plate. The survey keeps its own.
+pub fn Experiment.choose(edit self, spacing: Spacing, showing: Showing) {
+  require @survey.trials.has(spacing)
+
+  chip = @survey.trials[spacing].chip.reglazed(@feed)
+  earlier = @exchange(Shelved { plan: @plan, chip, spacing, undisturbed_since: 0 })
+  @record(:new_chip(earlier, showing))
 }

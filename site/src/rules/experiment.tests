@@ -94,13 +94,50 @@ test "Undo reaches the latest 200 steps, whether they're strokes or chips" {
   expect not experiment.can_redo()
 }
 
-type Move = run | toggle_stem | choose(Layout) | undo | redo | space(Spacing) | color(GlazeCount)
+test "a chosen trial is what it promised, in today's glazes, each time that it's chosen" {
+  set_time_limit(2m)
+  var experiment = Experiment(Layout.ring.plan(), Feed { spacing: 26, glazes: 3 })
+  experiment.run(500)
+  var fresh = Experiment(experiment.plan, Feed { spacing: 12, glazes: 5 })
+  fresh.run(700 * 12)
+
+  experiment.add_trial(Trial.run(experiment.plan, 12))
+  experiment.set_glazes(5)
+  for _ in 0..2 {
+    experiment.choose(12, usual)
+    expect experiment.chip == fresh.chip and experiment.feed == fresh.feed
+    expect experiment.rhythm() == :repeats(55) and experiment.chip.is_held_up()
+    experiment.run(100)
+  }
+}
+
+// Only two spacings are surveyed, so that a move often chooses one that's finished.
+type Short = Int where 12 <= it <= 13
+
+type Move =
+  | run
+  | toggle_stem
+  | choose(Layout)
+  | undo
+  | redo
+  | space(Spacing)
+  | color(GlazeCount)
+  | survey(Short)
+  | choose_entry(Short)
 
 // The model never puts a chip away. It has a plate for each, which it only ever runs, edits and
-// dials. Each point in its history says which plate is in view, and what's drawn on it.
+// dials. Each point in its history says which plate is in view, and what's drawn on it. Of
+// the survey it keeps only which spacings are finished, and it runs a chosen one afresh.
 data Plate { chip: Chip, spacing: Spacing, changed_at: Int = 0 }
 data Point { plate: Int, plan: Plan }
-data Model { plates: List<Plate>, points: List<Point>, at: Int = 0, glazes: GlazeCount = 3 }
+
+data Model {
+  plates: List<Plate>,
+  points: List<Point>,
+  at: Int = 0,
+  glazes: GlazeCount = 3,
+  surveyed: Set<Int> = Set(),
+}
 
 fn Model.plate(self) -> edit Plate { @plates[@points[@at].plate] }
 
@@ -112,6 +149,7 @@ fn Model.run(edit self, ticks: Int) {
 fn Model.go_to(edit self, point: Int) {
   if not 0 <= point < @points.size { return }
   is_stroke = @points[point].plate == @points[@at].plate
+  if @points[point].plan != @points[@at].plan { @surveyed = Set() }
   @at = point
   if is_stroke {
     plan = copy @points[point].plan
@@ -172,11 +210,25 @@ test "however steps are mixed, each chip is just what it would be on its own" (m
         experiment.set_glazes(glazes)
         model.glazes = glazes
       }
+      :survey(spacing) => {
+        experiment.add_trial(Trial.run(experiment.plan, spacing))
+        model.surveyed.add(spacing)
+      }
+      :choose_entry(spacing) => if model.surveyed.has(spacing) {
+        experiment.choose(spacing, usual)
+        plan = copy model.points[model.at].plan
+        model.plates.push(Plate { chip: Chip(plan), spacing })
+        model.add(Point { plate: model.plates.size - 1, plan })
+        model.run(700 * spacing)
+      }
     }
 
     expect experiment.chip == model.plate().chip and experiment.plan == model.points[model.at].plan
     expect experiment.feed == Feed { spacing: model.plate().spacing, glazes: model.glazes }
     expect experiment.undisturbed_since == model.plate().changed_at
+    expect survey.spacings.all(
+      spacing => experiment.survey.trials.has(spacing) == model.surveyed.has(spacing)
+    )
     expect experiment.can_undo() == (model.at > 0)
     expect experiment.can_redo() == (model.at + 1 < model.points.size)
   }
