@@ -13,7 +13,7 @@ html, body { margin: 0; background: #14171c; }
 
 main {
   display: grid;
-  grid-template: auto minmax(16rem, 1fr) auto auto / minmax(0, 1fr);
+  grid-template: auto minmax(16rem, 1fr) / minmax(0, 1fr);
   height: 100dvh;
   background: #14171c;
 }
@@ -28,7 +28,7 @@ header, main > footer, .captions {
 }
 
 header { padding-top: 0.8rem; }
-main > footer { padding-block: 0.5rem 0.9rem; }
+main > footer { padding-block: 0.5rem 0.9rem; column-gap: 0.5rem; }
 
 h1 { margin: 0; font-size: 1.55rem; font-weight: 500; line-height: 1.2; color: #f8f2e3; }
 hgroup p, .captions p { margin: 0; color: var(--muted-foreground); }
@@ -57,13 +57,73 @@ canvas:not(:focus-visible) + .keys { display: none; }
 .tools { display: flex; align-items: center; gap: 0.25rem; }
 
 .dials { display: flex; align-items: center; gap: 0.6rem; }
-.dials label { width: 8rem; gap: 0; }
+.dials label { width: 7.5rem; gap: 0; }
 .dials label.short { width: 5rem; margin-inline: 0.9rem; }
 .dials span { display: flex; justify-content: space-between; white-space: nowrap; }
 .dials output { color: var(--muted-foreground); font-variant-numeric: tabular-nums; }
 .dials input { width: 100%; min-width: 0; margin: 0; }
 
-button[aria-pressed="true"] { color: #f0c36d; }
+button[aria-pressed="true"], button[aria-expanded="true"] { color: #f0c36d; }
+#survey-button { margin-right: 0.6rem; }
+#survey-button[aria-expanded="true"] { background: var(--muted); }
+
+/* Every row's height is set here, so that the plate stays put whatever the survey holds. */
+.survey {
+  --across: 61;
+  --down: 1;
+  --entry-height: 84px;
+  display: grid;
+  grid-template: "title words legend" 1.9rem "slab slab slab" calc(var(--down) * var(--entry-height) + 8px) / 17rem minmax(0, 1fr) auto;
+  align-items: center;
+  column-gap: 1rem;
+  margin: 0.4rem 1.5rem 0;
+  white-space: nowrap;
+  font-variant-numeric: tabular-nums;
+}
+
+.survey h2 { grid-area: title; margin: 0; font: 500 1.15rem var(--font-heading); color: #f8f2e3; }
+
+/* The entries stand on a slab of the plate's glass. */
+.slab {
+  grid-area: slab;
+  align-self: stretch;
+  display: grid;
+  margin: 0;
+  padding: 4px 12px;
+  border-radius: 10px;
+  background: linear-gradient(160deg, #16454f, #0f313b);
+  box-shadow: inset 1px 1px 0 #2b7482, 2px 3px 6px #0008;
+}
+
+p.slab { place-items: center; color: #a9cdd1; }
+div.slab { grid-template: repeat(var(--down), minmax(0, 1fr)) / repeat(var(--across), minmax(0, 1fr)); }
+
+.entry { display: grid; grid-template: minmax(0, 1fr) 12px / minmax(0, 1fr); gap: 0; height: auto; min-height: 0; padding: 2px 0 0; border-radius: 5px; white-space: nowrap; opacity: 1; }
+.entry small { justify-self: center; margin-top: 2px; font-size: 10px; line-height: 12px; color: #a9cdd1; pointer-events: none; }
+.entry[aria-current="true"] { background: #f0c36d22; box-shadow: inset 0 0 0 1.5px #f0c36d; }
+
+.sign { position: relative; display: flex; flex-direction: column; align-items: center; justify-content: flex-end; height: 100%; border-bottom: 1px solid #2b7482; }
+.sign i { flex: none; width: 16px; font: 700 10px/16px var(--font-sans); letter-spacing: -0.03em; text-align: center; color: #14171c; }
+.sign .unfinished { width: 4px; height: 4px; margin-bottom: 6px; border-radius: 50%; background: #4f9aa6; }
+.sign .too-few { font-size: 14px; color: #f8f2e3; }
+.sign .short { width: 15px; border-radius: 3px 3px 0 0; background: linear-gradient(#8fe6c6, #3fc29a); }
+.sign .long { border-radius: 50%; background: radial-gradient(circle at 35% 25%, #ffe9b0, #f5b52a 65%); }
+.sign .stem { width: 2px; height: 3px; background: #d9a441; }
+
+.sign .disorder {
+  width: 10px;
+  height: 100%;
+  background: #b9a3f5;
+  clip-path: polygon(0 0, 25% 0, 100% 16%, 25% 33%, 100% 50%, 25% 66%, 100% 83%, 25% 100%, 0 100%, 75% 83%, 0 66%, 75% 50%, 0 33%, 75% 16%);
+}
+
+.sign.held { background: repeating-linear-gradient(135deg, #ff9d8555 0 1.5px, transparent 1.5px 5px); border-bottom: 3px solid #ff9d85; }
+
+.legend { grid-area: legend; display: flex; gap: 0.9rem; margin: 0; padding: 0; list-style: none; font-size: 0.85rem; color: var(--muted-foreground); }
+.legend li { display: flex; align-items: center; gap: 0.3rem; margin: 0; }
+.legend .sign { min-width: 12px; height: 15px; }
+.legend .sign:not(.held) { border: 0; }
+.legend .short, .legend .long { width: 11px; height: 11px; }
 
 dialog p { color: var(--foreground); }
 dl.shortcuts { display: block; columns: 2; column-gap: 2rem; }

@@ -4,15 +4,19 @@ import gpu
 import graphics
 import icons { Icon }
 import widgets/tooltips
+import ./chart
 import ./controls
 import ./hand
 import ./help
 import ./picture/scene { Scene }
 import ./rules/chip { Chip }
+import ./rules/survey { Trial }
 import ./studio
+import ./surveyor
 
-// After the opening one, only the layouts' buttons and Surprise start a new chip and tile.
-claim never uses Chip.new except [controls.Layouts, hand.invent, studio.opening]
+// After the opening one, only the layouts' buttons and Surprise start a new chip and tile. A
+// trial's chip isn't on the plate.
+claim never uses Chip.new except [controls.Layouts, hand.invent, studio.opening, Trial.run]
 claim never uses hand.invent except [controls.Layouts, help.hear]
 
 // Only the page's handlers save, so a tab that's left running can't overwrite another's work.
@@ -92,10 +96,12 @@ view Page() {
       <p class="hint">{hand.tool.hint}</p>
       <controls.Reading/>
     </div>
+    if surveyor.is_open { <chart.Chart/> }
     <footer>
       <controls.Tools/>
       <controls.Dials/>
       <div class="tools">
+        <chart.Toggle/>
         <controls.Playback/>
         <controls.Sound/>
         <button class="ghost icon" aria-label="Help" data-tip="How it works" on.click={help.open()}>

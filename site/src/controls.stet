@@ -2,6 +2,7 @@
 import icons { Icon }
 import ./chimes
 import ./hand
+import ./rules/chip { Spacing }
 import ./rules/layouts { Layout }
 import ./rules/rhythm { Rhythm }
 import ./studio { Speed }
@@ -54,13 +55,16 @@ pub view Tools() {
   </div>
 }
 
+pub fn in_seconds(spacing: Spacing) -> Text {
+  "{(F64(spacing) / F64(studio.ticks_per_second)).to_fixed(2)} s"
+}
+
 pub view Dials() {
   live feed = studio.experiment.feed
-  live seconds_apart = F64(@feed.spacing) / F64(studio.ticks_per_second)
 
   <div class="dials">
     <label>
-      <span>"Spacing" <output id="spacing">"{@seconds_apart.to_fixed(2)} s"</output></span>
+      <span>"Spacing" <output id="spacing">{in_seconds(@feed.spacing)}</output></span>
       <input
         type="range"
         aria-label="Spacing"
@@ -139,6 +143,8 @@ pub view Sound() {
   </button>
 }
 
+pub const held_up_notice = "Pump held up by the queue"
+
 pub view Reading() {
   live released = studio.experiment.chip.released
   live afloat = studio.experiment.chip.drops_afloat()
@@ -153,7 +159,7 @@ pub view Reading() {
       }
     </strong>
     <em class="notice" role="status">
-      if studio.experiment.chip.is_held_up() { "Pump held up by the queue" }
+      if studio.experiment.chip.is_held_up() { {held_up_notice} }
     </em>
     <span>
       "{@released.with_commas()} released = {@afloat} in channels + {@printed.with_commas()} printed"
@@ -161,11 +167,14 @@ pub view Reading() {
   </p>
 }
 
-fn describe(found: Rhythm) -> Text {
+// A repeat of up to this many drops is short enough to be heard as a steady rhythm.
+pub const longest_steady = 6
+
+pub fn describe(found: Rhythm) -> Text {
   match found {
     :too_soon => "Watching for a repeat…"
     :repeats(1) => "A steady beat"
-    :repeats(period) if period <= 6 => "A steady rhythm of {period} drops"
+    :repeats(period) if period <= longest_steady => "A steady rhythm of {period} drops"
     :repeats(period) => "Repeats every {period} drops"
     :disorder => "No repeat in sight"
   }

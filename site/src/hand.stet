@@ -13,6 +13,9 @@ var at: Vec2? = none
 var gesture: Gesture? = none
 var holds_tile = false
 
+// Whether a stroke that's under way has changed the channels.
+pub live is_redrawing = @gesture is some(stroke) and stroke.plan != stroke.before
+
 // Only the pointer that pressed first is heard, so that a second finger can't scribble.
 var pressed_by: Int? = none
 

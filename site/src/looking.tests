@@ -3,6 +3,7 @@ import shading { Vec2, vec2 }
 import test_tabs { BrowserTab, TestColor, css, open_blank_tab, wait }
 import ./picture/stage { Stage }
 import ./rules/channel { Glaze }
+import ./rules/survey { spacings }
 
 // The page opens paused for someone who prefers less motion, so a test knows just what it shows.
 pub fn open_page(width: Int = 1000, height: Int = 640) -> BrowserTab {
@@ -28,6 +29,17 @@ pub fn tally(tab: BrowserTab) -> Text { tab.texts(css(".reading span")).join("")
 pub fn dials(tab: BrowserTab) -> List<Text> { tab.texts(css("output")) }
 
 pub fn layout_shown(tab: BrowserTab) -> List<Text> { tab.texts(css("header [aria-pressed=true]")) }
+
+pub fn progress(tab: BrowserTab) -> Text { tab.texts(css(".survey h2")).join("") }
+pub fn entry(spacing: Int) -> Text { css("#entry-{spacing}") }
+
+// The spacings whose entries are finished.
+pub fn finished(tab: BrowserTab) -> List<Int> {
+  spacings.filter(spacing => tab.attribute(entry(spacing), "aria-disabled") == "false").map(spacing => spacing)
+}
+
+// In a test, each trial takes 10 ms of the page's time, and a second or so of real time.
+pub fn wait_for_trials(count: Int) { wait(10ms * count) }
 
 // The arrow keys' cursor has to be at the inlet, where it starts, and it's left there.
 pub fn erase_inlet_link(tab: BrowserTab) {

@@ -9,6 +9,7 @@ import ./rules/layouts { Layout }
 import ./rules/plan { Plan }
 import ./rules/rhythm { Rhythm }
 import ./rules/surprise
+import ./rules/survey { Trial }
 import ./rules/tile { RowBeats, beat }
 import ./saving
 
@@ -135,6 +136,8 @@ fn show_chip(shown: Showing) {
 pub fn invent() {
   load(surprise.plan(Random.below(1_000_000_000)), 30 + Random.below(16))
 }
+
+pub fn add_trial(take trial: Trial) { @experiment.add_trial(trial) }
 
 pub fn redraw(plan: Plan) {
   @experiment.redraw(plan)
