@@ -100,7 +100,7 @@ div.slab { grid-template: repeat(var(--down), minmax(0, 1fr)) / repeat(var(--acr
 
 .entry { display: grid; grid-template: minmax(0, 1fr) 12px / minmax(0, 1fr); gap: 0; height: auto; min-height: 0; padding: 2px 0 0; border-radius: 5px; white-space: nowrap; opacity: 1; }
 .entry small { justify-self: center; margin-top: 2px; font-size: 10px; line-height: 12px; color: #a9cdd1; pointer-events: none; }
-.entry[aria-current="true"] { background: #f0c36d22; box-shadow: inset 0 0 0 1.5px #f0c36d; }
+.entry[aria-current="true"] .sign { border-radius: 4px; background-color: #f0c36d22; outline: 1.5px solid #f0c36d; }
 
 .sign { position: relative; display: flex; flex-direction: column; align-items: center; justify-content: flex-end; height: 100%; border-bottom: 1px solid #2b7482; }
 .sign i { flex: none; width: 16px; font: 700 10px/16px var(--font-sans); letter-spacing: -0.03em; text-align: center; color: #14171c; }

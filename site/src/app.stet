@@ -10,14 +10,16 @@ import ./hand
 import ./help
 import ./picture/scene { Scene }
 import ./rules/chip { Chip }
+import ./rules/experiment { Experiment }
 import ./rules/survey { Trial }
 import ./studio
 import ./surveyor
 
-// After the opening one, only the layouts' buttons and Surprise start a new chip and tile. A
-// trial's chip isn't on the plate.
+// After the opening one, only the layouts' buttons, Surprise and the chart's entries put a new chip
+// and tile on the plate. A trial's chip isn't on it until it's chosen.
 claim never uses Chip.new except [controls.Layouts, hand.invent, studio.opening, Trial.run]
 claim never uses hand.invent except [controls.Layouts, help.hear]
+claim never uses Experiment.choose except [chart.Entries]
 
 // Only the page's handlers save, so a tab that's left running can't overwrite another's work.
 claim never uses Storage.set except [Page]

@@ -1,5 +1,6 @@
 // The survey's chart, which has an entry for each spacing.
 import ./controls { describe, held_up_notice, in_seconds, longest_steady }
+import ./hand
 import ./rules/chip { Spacing }
 import ./rules/rhythm { longest_repeat }
 import ./rules/survey { Entry, spacings }
@@ -43,7 +44,7 @@ pub view Chart() {
   </section>
 }
 
-view Entries() {
+pub view Entries() {
   live dial = studio.experiment.feed.spacing
   live entries = spacings.map(spacing => (spacing, studio.experiment.survey.entry(spacing)))
 
@@ -55,6 +56,7 @@ view Entries() {
         aria-label={words(spacing, entry)}
         aria-current={spacing == @dial}
         aria-disabled={entry is none}
+        on.click={hand.choose_entry(spacing)}
       >
         <Sign entry={entry}/>
         <small>

@@ -4,6 +4,7 @@ import ./arrows { Walker }
 import ./picture/cursor { Cursor }
 import ./picture/sheet { row_height }
 import ./picture/stage { Stage, place_of, plate }
+import ./rules/chip { Spacing }
 import ./rules/layouts { Layout }
 import ./studio
 import ./tools { Gesture, Tool }
@@ -86,6 +87,13 @@ pub fn let_go() {
 pub fn choose(layout: Layout) {
   let_go()
   studio.load(layout.plan(), layout.spacing)
+}
+
+// An unfinished entry does nothing, so it leaves a stroke alone too.
+pub fn choose_entry(spacing: Spacing) {
+  if studio.experiment.survey.entry(spacing) is none { return }
+  let_go()
+  studio.choose_entry(spacing)
 }
 
 pub fn invent() {

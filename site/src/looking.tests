@@ -35,7 +35,9 @@ pub fn entry(spacing: Int) -> Text { css("#entry-{spacing}") }
 
 // The spacings whose entries are finished.
 pub fn finished(tab: BrowserTab) -> List<Int> {
-  spacings.filter(spacing => tab.attribute(entry(spacing), "aria-disabled") == "false").map(spacing => spacing)
+  spacings
+    .filter(spacing => tab.attribute(entry(spacing), "aria-disabled") == "false")
+    .map(spacing => spacing)
 }
 
 // In a test, each trial takes 10 ms of the page's time, and a second or so of real time.

@@ -121,9 +121,20 @@ fn save_step() {
 
 pub fn load(plan: Plan, spacing: Spacing) {
   @experiment.start_over(plan, spacing, head_start(plan), showing())
+  show_new_chip()
+  save_step()
+}
+
+pub fn choose_entry(spacing: Spacing) {
+  @experiment.choose(spacing, showing())
+  @wanders = false
+  show_new_chip()
+  save_dials()
+}
+
+fn show_new_chip() {
   show_chip(Showing { row_beats: sheet.usual_row, since: @experiment.chip.released })
   read_rhythm()
-  save_step()
 }
 
 fn showing() -> Showing { Showing { row_beats: @row_beats, since: @on_show_since } }

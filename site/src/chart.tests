@@ -1,0 +1,121 @@
+import shading { vec2 }
+import test_tabs { BrowserTab, css, open_tab, wait }
+import ./looking {
+  color_at, dials, entry, finished, glaze_of, grid, layout_shown, open_page, point_at, progress,
+  stage_of, tally, verdict, wait_for_trials, wait_unseen,
+}
+import ./picture/sheet { Sheet }
+import ./rules/chip { Feed }
+import ./rules/experiment { Experiment }
+import ./rules/layouts { Layout }
+
+with test_tabs
+
+fn is_on(tab: BrowserTab, button: Str) -> Bool { tab.attribute(button, "aria-pressed") == "true" }
+
+test "Loop's survey spreads out from the dial, and an entry that's held up brings its notice" {
+  set_time_limit(15m)
+  tab = open_tab("/")
+  for button in ["Loop", "Survey"] { tab.click(button) }
+  for count, (spacing, name) in [
+    (26, "0.43 s: Repeats every 19 drops"),
+    (25, "0.42 s: No repeat in sight"),
+    (27, "0.45 s: Repeats every 21 drops"),
+    (24, "0.40 s: Repeats every 21 drops"),
+    (28, "0.47 s: No repeat in sight"),
+  ] {
+    wait_for_trials(1)
+    expect progress(tab) == "Surveyed {count + 1} of 61" and tab.name_of(entry(spacing)) == name
+  }
+
+  wait_for_trials(56)
+  expect progress(tab) == "Repeats at 45 of 61 spacings"
+  expect spacings.filter(spacing => tab.name_of(entry(spacing)).contains("held up"))
+    == [12, 13, 14, 15, 16]
+  expect tab.texts(css(".entry .held")) == List.filled(5, "55")
+  expect tab.count(css(".entry .short, .entry .long")) == 45
+  expect tab.count(css(".entry .disorder")) == 16
+
+  tab.click("0.20 s: Repeats every 55 drops. Pump held up by the queue")
+  expect verdict(tab) == ["Repeats every 55 drops"] and tab.is_visible("Pump held up by the queue")
+  expect tally(tab) == "511 released = 62 in channels + 449 printed"
+  expect dials(tab) == ["0.20 s", "3", "55 drops"]
+  expect tab.attribute(css("[aria-current=true]"), "id") == "entry-12"
+}
+
+test "a chosen entry comes in today's glazes, comes the same again, and is one step for Undo" {
+  set_time_limit(15m)
+  tab = open_page(width: 1280, height: 800)
+  tab.set_gpu_drawing(false)
+  tab.click("Necklace")
+  tab.type("Glazes", "5")
+  tab.click("Survey")
+  wait_for_trials(61)
+  expect progress(tab) == "Repeats at 43 of 61 spacings" and is_on(tab, "Wander")
+
+  tab.click(entry(49))
+  expect verdict(tab) == ["A steady rhythm of 5 drops"]
+  expect tally(tab) == "700 released = 16 in channels + 684 printed"
+  expect dials(tab) == ["0.82 s", "5", "25 drops"] and is_on(tab, "Pause")
+  expect not is_on(tab, "Wander") and progress(tab) == "Repeats at 43 of 61 spacings"
+
+  wait_unseen(tab, 0s)
+  var model = Experiment(Layout.necklace.plan(), Feed { spacing: 49, glazes: 5 })
+  model.run(700 * 49)
+  shown = Sheet(stage_of(tab).tile, model.chip, 25, 0)
+
+  // The next bead may cover a bead's middle, so this looks at its left side.
+  for mark in model.chip.tile.marks[650..655] {
+    at = shown.place_of(mark) else panic("it has a band")
+    expect glaze_of(color_at(tab, at - vec2(shown.bead_radii().x * 0.65, 0))) == mark.drop.glaze
+  }
+
+  tab.set_gpu_drawing(false)
+  tab.set_frame_rate(20)
+  tab.click("1×")
+  wait(10s)
+  tab.click("Pause")
+  expect tally(tab).starts_with("712 released")
+
+  tab.click(entry(49))
+  expect tally(tab) == "700 released = 16 in channels + 684 printed"
+
+  tab.click("Undo")
+  expect tally(tab).starts_with("712 released")
+
+  tab.click("Undo")
+  expect dials(tab)[0] == "0.47 s" and verdict(tab) == ["Repeats every 14 drops"]
+  expect tally(tab) == "700 released = 27 in channels + 673 printed"
+  expect not is_on(tab, "Wander") and progress(tab) == "Repeats at 43 of 61 spacings"
+}
+
+test "a choice leaves the speed, and rows that were set by hand, and shows the latest rows" {
+  set_time_limit(5m)
+  tab = open_tab("/")
+  for button in ["Line", "4×", "Survey"] { tab.click(button) }
+  tab.type("Row", "40")
+  tab.press_in(css("canvas"), "pageup")
+  wait_for_trials(2)
+  expect tab.is_visible("Back to the latest rows")
+
+  tab.click(entry(29))
+  expect dials(tab) == ["0.48 s", "3", "40 drops"] and is_on(tab, "4×")
+  expect not tab.is_visible("Back to the latest rows")
+}
+
+test "choosing a finished entry ends a stroke, and an unfinished one does nothing at all" {
+  set_time_limit(5m)
+  tab = open_tab("/")
+  tab.click("Survey")
+  wait_for_trials(1)
+  is_finished = each(true, false)
+  point_at(tab, grid(0, 0))
+  tab.pointer_down()
+  tab.press_in(entry(if is_finished { 42 } else { 12 }), "enter")
+  expect tab.is_enabled("Undo") == is_finished and is_on(tab, "Wander") != is_finished
+  expect tab.stored_keys(:local).is_empty() != is_finished
+
+  point_at(tab, grid(4, 0))
+  tab.pointer_up()
+  expect layout_shown(tab).is_empty() != is_finished
+}
