@@ -83,6 +83,8 @@ button[aria-pressed="true"], button[aria-expanded="true"] { color: #f0c36d; }
 
 .survey h2 { grid-area: title; margin: 0; font: 500 1.15rem var(--font-heading); color: #f8f2e3; }
 
+.words { grid-area: words; margin: 0; overflow: hidden; text-overflow: ellipsis; }
+
 /* The entries stand on a slab of the plate's glass. */
 .slab {
   grid-area: slab;
@@ -99,10 +101,14 @@ p.slab { place-items: center; color: #a9cdd1; }
 div.slab { grid-template: repeat(var(--down), minmax(0, 1fr)) / repeat(var(--across), minmax(0, 1fr)); }
 
 .entry { display: grid; grid-template: minmax(0, 1fr) 12px / minmax(0, 1fr); gap: 0; height: auto; min-height: 0; padding: 2px 0 0; border-radius: 5px; white-space: nowrap; opacity: 1; }
+.entry:focus-visible { outline: 2px solid #f8f2e3; outline-offset: 0; z-index: 1; }
+.entry[aria-disabled="false"] { cursor: pointer; }
 .entry small { justify-self: center; margin-top: 2px; font-size: 10px; line-height: 12px; color: #a9cdd1; pointer-events: none; }
 .entry[aria-current="true"] .sign { border-radius: 4px; background-color: #f0c36d22; outline: 1.5px solid #f0c36d; }
 
-.sign { position: relative; display: flex; flex-direction: column; align-items: center; justify-content: flex-end; height: 100%; border-bottom: 1px solid #2b7482; }
+@media (hover: hover) { .entry:hover { background: #ffffff1c; } }
+
+.sign { display: flex; flex-direction: column; align-items: center; justify-content: flex-end; height: 100%; border-bottom: 1px solid #2b7482; }
 .sign i { flex: none; width: 16px; font: 700 10px/16px var(--font-sans); letter-spacing: -0.03em; text-align: center; color: #14171c; }
 .sign .unfinished { width: 4px; height: 4px; margin-bottom: 6px; border-radius: 50%; background: #4f9aa6; }
 .sign .too-few { font-size: 14px; color: #f8f2e3; }

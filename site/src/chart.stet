@@ -1,4 +1,5 @@
 // The survey's chart, which has an entry for each spacing.
+import widgets/list_keys
 import ./controls { describe, held_up_notice, in_seconds, longest_steady }
 import ./hand
 import ./rules/chip { Spacing }
@@ -45,10 +46,17 @@ pub view Chart() {
 }
 
 pub view Entries() {
+  // The entries under the pointer and with the keyboard's focus.
+  var pointed: Spacing? = none
+  var reached: Spacing? = none
+
   live dial = studio.experiment.feed.spacing
   live entries = spacings.map(spacing => (spacing, studio.experiment.survey.entry(spacing)))
+  live tab_stop = @reached else @dial
+  live told = @pointed else @tab_stop
 
-  <div class="slab" role="toolbar" aria-label="Spacings">
+  <p class="words" aria-hidden="true">{words(@told, studio.experiment.survey.entry(@told))}</p>
+  <div class="slab" role="toolbar" aria-label="Spacings" on.pointerleave={@pointed = none}>
     for (spacing, entry) in @entries key spacing {
       <button
         id="entry-{spacing}"
@@ -56,7 +64,12 @@ pub view Entries() {
         aria-label={words(spacing, entry)}
         aria-current={spacing == @dial}
         aria-disabled={entry is none}
+        tabindex={if spacing == @tab_stop { 0 } else { -1 }}
         on.click={hand.choose_entry(spacing)}
+        on.pointermove={@pointed = spacing}
+        on.focus={(@reached, @pointed) = (spacing, none)}
+        on.blur={@reached = none}
+        on.keydown={hear(event, spacing)}
       >
         <Sign entry={entry}/>
         <small>
@@ -72,6 +85,18 @@ pub view Entries() {
     <li><span class="sign held"></span>"Held up"</li>
     <li><span class="sign"><i class="unfinished"></i></span>"Unfinished"</li>
   </ul>
+}
+
+fn hear(key: KeyEvent, from: Spacing) {
+  // Enter acts once if it's held, or its choices would soon push a drawing out of Undo's reach.
+  if key.repeat and key.key == "Enter" { key.prevent_default() }
+  if key.ctrl or key.meta or key.alt { return }
+
+  move = list_keys.move_for(key.key, :row) else list_keys.move_for(key.key, :column) else return
+  key.prevent_default()
+  if list_keys.item_after(move, spacings.find(from), spacings.size, :stop, _ => true) is some(to) {
+    Window.focus("entry-{spacings[to]}")
+  }
 }
 
 // Each kind of entry has a shape of its own, and a longer repeat stands on a taller stem.

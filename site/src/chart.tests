@@ -119,3 +119,93 @@ test "choosing a finished entry ends a stroke, and an unfinished one does nothin
   tab.pointer_up()
   expect layout_shown(tab).is_empty() != is_finished
 }
+
+fn told(tab: BrowserTab) -> Text { tab.texts(css(".words")).join("") }
+
+test "Delta's entries can be chosen by pointer or keyboard, and a reload has its own head start" {
+  set_time_limit(15m)
+  tab = open_tab("/")
+  tab.press("v")
+  wait_for_trials(61)
+  expect progress(tab) == "Repeats at 32 of 61 spacings"
+
+  tab.click(entry(42))
+  expect verdict(tab) == ["Repeats every 26 drops"]
+  expect tally(tab) == "700 released = 26 in channels + 674 printed"
+
+  tab.click(entry(12))
+  expect verdict(tab) == ["No repeat in sight"] and tab.is_visible("Pump held up by the queue")
+  expect tally(tab) == "560 released = 85 in channels + 475 printed"
+
+  tab.press_in(css("canvas"), "tab")
+  for _ in 0..15 { tab.press("right") }
+  expect told(tab) == "0.45 s: Repeats every 52 drops" and dials(tab)[0] == "0.20 s"
+
+  tab.press("enter")
+  expect verdict(tab) == ["Repeats every 52 drops"]
+  expect tally(tab) == "700 released = 39 in channels + 661 printed"
+
+  tab.reload()
+  expect layout_shown(tab) == ["Delta"] and dials(tab)[0] == "0.45 s" and not is_on(tab, "Wander")
+  expect progress(tab) == "" and verdict(tab) == ["No repeat in sight"]
+  expect tally(tab) == "300 released = 43 in channels + 257 printed"
+}
+
+test "the words are those of the entry that's pointed at or reached, or else the dial's" {
+  set_time_limit(5m)
+  tab = open_tab("/")
+  tab.press("v")
+  expect told(tab) == "0.70 s: Not surveyed yet"
+
+  tab.hover(entry(41))
+  expect told(tab) == "0.68 s: Not surveyed yet"
+
+  wait_for_trials(2)
+  expect told(tab) == "0.68 s: Repeats every 26 drops"
+
+  tab.hover(css("h1"))
+  expect told(tab) == "0.70 s: Repeats every 26 drops"
+}
+
+test "the chart is one Tab stop, whose arrows stop at its ends, and V closes it" {
+  set_time_limit(5m)
+  tab = open_tab("/")
+  tab.press("v")
+  tab.focus(css("canvas"))
+  for (key, spacing) in [
+    ("tab", 42),
+    ("left", 41),
+    ("up", 40),
+    ("down", 41),
+    ("alt+right", 41),
+    ("home", 12),
+    ("left", 12),
+    ("end", 72),
+    ("right", 72),
+  ] {
+    tab.press(key)
+    expect tab.is_focused(entry(spacing)) and told(tab) == tab.name_of(entry(spacing))
+  }
+
+  tab.press("shift+tab")
+  expect tab.is_focused(css("canvas"))
+
+  for key in ["tab", "left", "tab"] { tab.press(key) }
+  expect tab.is_focused("Draw")
+
+  for key in ["shift+tab", "v"] { tab.press(key) }
+  expect progress(tab) == "" and tab.is_focused("Survey")
+}
+
+test "holding down Enter on an entry chooses it once" {
+  set_time_limit(5m)
+  tab = open_tab("/")
+  tab.press("v")
+  wait_for_trials(1)
+  tab.focus(entry(42))
+  tab.key_down("enter")
+  for _ in 0..2 { tab.key_repeat("enter") }
+  tab.key_up("enter")
+  tab.click("Undo")
+  expect tally(tab).starts_with("300 released") and tab.is_disabled("Undo")
+}

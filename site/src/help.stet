@@ -4,9 +4,19 @@ import widgets/shortcuts { Command }
 import ./chimes
 import ./hand
 import ./studio { Speed }
+import ./surveyor
 import ./tools { Tool }
 
-type Action = pick_up(Tool) | run_at(Speed) | pause | undo | redo | surprise | sound | explain
+type Action =
+  | pick_up(Tool)
+  | run_at(Speed)
+  | pause
+  | undo
+  | redo
+  | surprise
+  | survey
+  | sound
+  | explain
 
 const commands: List<Command<Action>> = [
   Command { id: :pick_up(:draw), label: "Draw", keys: "d" },
@@ -20,6 +30,7 @@ const commands: List<Command<Action>> = [
   Command { id: :run_at(:fast), label: "Run fast", keys: "2" },
   Command { id: :run_at(:rush), label: "Rush", keys: "3" },
   Command { id: :surprise, label: "Surprise", keys: "s" },
+  Command { id: :survey, label: "Survey", keys: "v" },
   Command { id: :sound, label: "Sound", keys: "m" },
   Command { id: :explain, label: "Help", keys: "?" },
 ]
@@ -41,6 +52,7 @@ pub fn hear(key: KeyEvent) {
     :undo => hand.undo()
     :redo => hand.redo()
     :surprise => hand.invent()
+    :survey => surveyor.toggle()
     :sound => chimes.toggle()
     :explain => open()
   }
@@ -60,6 +72,11 @@ pub view Explanation() {
         "When a row holds a whole repeat, the beads line up in columns. Drag the tile to look back."
       </p>
       <p>"Try nudging the spacing at 20×. One notch can turn a repeat into disorder."</p>
+      <p>
+        "Survey tries a fresh chip at every spacing, and charts how many drops each repeat takes. "
+        "Choose an entry, or reach it by the arrows and press Enter, to put its chip on the plate. "
+        "Turning the dial to that spacing may give another rhythm."
+      </p>
       <shortcuts.Sheet commands={commands}/>
       <footer><button class="primary" on.click={@is_open = false}>"Close"</button></footer>
     </dialog.Dialog>

@@ -31,6 +31,7 @@ test "the help explains the world, and closes again" {
   tab = open_tab("/")
   tab.click("Help")
   expect tab.has_text(css("dialog"), "a drop takes the branch with the strongest flow")
+  expect tab.has_text(css("dialog"), "Survey tries a fresh chip at every spacing")
 
   tab.click("Close")
   expect tab.count(css("dialog")) == 0

@@ -6,9 +6,10 @@ import ./studio
 
 pub var is_open = false
 
-// The chart takes its room from the plate, which mustn't move under a stroke.
 pub fn toggle() {
+  // The chart takes its room from the plate, which mustn't move under a stroke.
   hand.let_go()
+  if not Window.find(".survey :focus", "id").is_empty() { Window.focus("survey-button") }
   @is_open = not @is_open
 }
 
