@@ -72,8 +72,9 @@ button[aria-pressed="true"], button[aria-expanded="true"] { color: #f0c36d; }
   --across: 61;
   --down: 1;
   --entry-height: 84px;
+  --slab-height: calc(var(--down) * var(--entry-height) + 8px);
   display: grid;
-  grid-template: "title words legend" 1.9rem "slab slab slab" calc(var(--down) * var(--entry-height) + 8px) / 17rem minmax(0, 1fr) auto;
+  grid-template: "title words legend" 1.9rem "slab slab slab" var(--slab-height) / 17rem minmax(0, 1fr) auto;
   align-items: center;
   column-gap: 1rem;
   margin: 0.4rem 1.5rem 0;
@@ -134,6 +135,20 @@ div.slab { grid-template: repeat(var(--down), minmax(0, 1fr)) / repeat(var(--acr
 dialog p { color: var(--foreground); }
 dl.shortcuts { display: block; columns: 2; column-gap: 2rem; }
 
+/* The entries wrap into rows, so that each is wide enough to read and to tap. */
+@media (max-width: 1100px), (pointer: coarse) {
+  .survey {
+    --across: 31;
+    --down: 2;
+    --entry-height: 48px;
+    grid-template: "title legend" 1.9rem "slab slab" var(--slab-height) "words words" 1.6rem / minmax(0, 1fr) auto;
+  }
+}
+
+@media (max-width: 820px) {
+  .survey { --across: 21; --down: 3; --entry-height: 42px; }
+}
+
 @media (max-width: 940px) {
   .captions { flex-direction: column; align-items: flex-start; }
 }
@@ -147,10 +162,28 @@ dl.shortcuts { display: block; columns: 2; column-gap: 2rem; }
   .captions { flex-direction: column-reverse; align-items: center; gap: 0; }
   .captions { font-size: min(0.85rem, 3.4vw); }
   .reading { flex-direction: column; align-items: center; }
-  .tools { flex-wrap: wrap; justify-content: center; }
+  .tools { flex-wrap: wrap; justify-content: center; column-gap: 0; }
+  #survey-button { margin-right: 0.4rem; padding-inline: 0.5rem; font-size: 0.85rem; }
   .dials { width: 100%; gap: 0.4rem; font-size: 0.75rem; }
   .dials button { padding-inline: 0.4rem; font-size: inherit; }
   .dials span { font-size: 0.75rem; }
   .dials label { flex: 3; width: auto; min-width: 0; }
   .dials label.short { flex: 2; width: auto; margin-inline: 0.2rem; }
+
+  /* With the survey open, the plate and the tile stand side by side, and need less height. */
+  main:has(.survey) { grid-template-rows: auto minmax(11rem, 1fr); }
+
+  .survey {
+    --across: 13;
+    --down: 5;
+    --entry-height: 37px;
+    grid-template: "title" 1.5rem "words" 1.3rem "slab" var(--slab-height) "legend" 1.4rem / minmax(0, 1fr);
+    margin: 0.2rem 0.4rem 0;
+    text-align: center;
+  }
+
+  .survey h2 { font-size: 1.05rem; }
+  .words, .legend { font-size: min(0.85rem, 3.2vw); }
+  .legend { justify-content: center; align-self: end; gap: 0.6rem; }
+  .slab { padding-inline: 3px; }
 }

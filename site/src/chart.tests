@@ -1,13 +1,16 @@
 import shading { vec2 }
-import test_tabs { BrowserTab, css, open_tab, wait }
+import test_tabs { BoundingBox, BrowserTab, css, open_blank_tab, open_tab, wait }
 import ./looking {
-  color_at, dials, entry, finished, glaze_of, grid, layout_shown, open_page, point_at, progress,
-  stage_of, tally, verdict, wait_for_trials, wait_unseen,
+  color_at, dials, entry, erase_inlet_link, finished, glaze_of, grid, is_glass, layout_shown,
+  open_page, point_at, progress, stage_of, tally, verdict, wait_for_trials, wait_unseen,
 }
 import ./picture/sheet { Sheet }
 import ./rules/chip { Feed }
+import ./rules/drawing { Drawing }
 import ./rules/experiment { Experiment }
+import ./rules/lattice
 import ./rules/layouts { Layout }
+import ./rules/plan { Plan }
 
 with test_tabs
 
@@ -208,4 +211,94 @@ test "holding down Enter on an entry chooses it once" {
   tab.key_up("enter")
   tab.click("Undo")
   expect tally(tab).starts_with("300 released") and tab.is_disabled("Undo")
+}
+
+fn blank_phone() -> BrowserTab {
+  tab = open_blank_tab()
+  tab.add_touch_screen()
+  tab.set_reduced_motion(true)
+  tab.resize(390, 800)
+  tab
+}
+
+test "on a phone, the plate, the tile and the controls stay in view, and a tap chooses an entry" {
+  set_time_limit(10m)
+  tab = blank_phone()
+  tab.add_gpu()
+  tab.visit("/")
+  tab.tap("Survey")
+  wait(50ms)
+  expect is_glass(color_at(tab, grid(3, 10)))
+  expect color_at(tab, stage_of(tab).tile.center()).r > 200
+  expect tab.bounding_box(css("canvas")).height > 200.0
+  expect tab.bounding_boxes(css("canvas, .survey, footer button"))
+    .all(box => box.y >= 0.0 and box.y + box.height <= 800.0)
+  expect tab.bounding_boxes(css(".entry")).all(box => box.width >= 28.0 and box.height >= 36.0)
+
+  // The dial says which trial comes next, so this needn't wait for them all.
+  tab.set_gpu_drawing(false)
+  for (spacing, seconds) in [(12, "0.20 s"), (42, "0.70 s"), (72, "1.20 s")] {
+    tab.type("Spacing", "{spacing}")
+    wait_for_trials(2)
+    tab.type("Spacing", "30")
+    tab.tap(entry(spacing))
+    expect dials(tab)[0] == seconds and told(tab).starts_with("{seconds}: {verdict(tab)[0]}")
+  }
+}
+
+test "with every link drawn, a tap on an unfinished entry does nothing, and a stroke still works" {
+  set_time_limit(10m)
+  var plan = Plan {}
+  for peg in 0..lattice.peg_count {
+    for link in lattice.neighbors(peg).filter_map(near => lattice.link_between(peg, near)) {
+      plan.draw(link)
+    }
+  }
+
+  drawing = Drawing { widths: plan.widths, feed: Feed { spacing: 12, glazes: 3 }, wanders: true }
+  tab = blank_phone()
+  tab.store(:local, "drawing", drawing.text())
+  tab.visit("/")
+  tab.tap("Survey")
+  before = tab.screen()
+  tab.tap(entry(12))
+  expect plan.widths.size == 475 and tab.screen() == before
+
+  pixels = stage_of(tab).pixels_to(grid(3, 6))
+  tab.finger_down(css("canvas"), F64(pixels.x), F64(pixels.y))
+  tab.finger_up()
+  expect tab.is_enabled("Undo") and verdict(tab) == ["Watching for a repeat…"]
+}
+
+test "at any width, the entries are in order, and the plate stays put whatever the chart holds" {
+  set_time_limit(10m)
+  tab = open_tab("/")
+  tab.click("Loop")
+  tab.type("Spacing", "12")
+  tab.click("Survey")
+  widths = [320, 390, 700, 701, 820, 821, 1100, 1101, 1280]
+  empty = widths.map(width => canvas_at(tab, width))
+
+  // These have the longest words.
+  wait_for_trials(8)
+  for i, width in widths {
+    expect canvas_at(tab, width) == empty[i]
+    expect not tab.overflows_horizontally(css("html, .survey h2, .words, .legend"))
+
+    boxes = tab.bounding_boxes(css(".entry"))
+    expect boxes.size == 61 and boxes.all(box => box.width >= 16.0)
+    for k in 1..boxes.size {
+      expect boxes[k].y > boxes[k - 1].y
+        or (boxes[k].y == boxes[k - 1].y and boxes[k].x > boxes[k - 1].x)
+    }
+  }
+
+  erase_inlet_link(tab)
+  expect progress(tab) == "Nothing to survey"
+  expect widths.map(width => canvas_at(tab, width)) == empty
+}
+
+fn canvas_at(tab: BrowserTab, width: Int) -> BoundingBox {
+  tab.resize(width, 800)
+  tab.bounding_box(css("canvas"))
 }
