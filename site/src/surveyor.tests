@@ -1,6 +1,8 @@
-import test_tabs { BrowserTab, css, open_tab, wait }
+import shading { vec2 }
+import test_tabs { BrowserTab, TestColor, css, open_tab, wait }
 import ./looking {
-  entry, erase_inlet_link, finished, grid, layout_shown, point_at, progress, tally, wait_for_trials,
+  color_at, entry, erase_inlet_link, finished, grid, layout_shown, open_page, point_at, progress,
+  stage_of, tally, wait_for_trials, wait_unseen,
 }
 import ./rules/survey { spacings }
 
@@ -125,4 +127,47 @@ test "opening the survey ends a stroke, since the plate moves to make room" {
   point_at(tab, grid(4, 0))
   tab.pointer_up()
   expect layout_shown(tab) == ["Delta"]
+}
+
+// Runs Delta at 20× for as long as ten trials take, and leaves the page paused with no chart.
+fn run_delta(is_surveyed: Bool) -> BrowserTab {
+  tab = open_page(width: 640, height: 640)
+  tab.set_gpu_drawing(false)
+  tab.click("Wander")
+  tab.store(:local, "drawing", none)
+  if is_surveyed { tab.click("Survey") }
+  tab.click("20×")
+  wait_for_trials(10)
+  tab.click("Pause")
+  if is_surveyed { tab.click("Survey") }
+  wait_unseen(tab, 1s)
+  tab
+}
+
+fn tile_colors(tab: BrowserTab) -> List<TestColor> {
+  tile = stage_of(tab).tile
+  List.filled_by(100, k => {
+    color_at(tab, tile.top_left + tile.size * vec2(F32(k % 10) + 0.5, F32(k / 10) + 0.5) / 10)
+  })
+}
+
+test "surveying changes no mark, step or save, and closing it keeps the finished entries" {
+  set_time_limit(10m)
+  plain = run_delta(false)
+  (counts, colors) = (tally(plain), tile_colors(plain))
+  plain.close()
+
+  tab = run_delta(true)
+  expect tally(tab) == counts and counts.starts_with("302 released") and tile_colors(tab) == colors
+  expect tab.stored_keys(:local).is_empty() and tab.is_disabled("Undo")
+
+  tab.set_gpu_drawing(false)
+  tab.type("Glazes", "2")
+  tab.type("Spacing", "14")
+  tab.click("Survey")
+  first_ten = List.filled_by(10, k => 37 + k)
+  expect finished(tab) == first_ten
+
+  wait_for_trials(1)
+  expect finished(tab) == [14] + first_ten
 }
