@@ -1,7 +1,7 @@
 // The chip: its channels, the pump that feeds them, and the tile that they print on. Other modules
 // can change it only by `tick` and `follow`, so its claims hold whatever they do.
 import json { Json }
-import ./channel { Channel, Drop, Glaze, Position, gap, top_pace }
+import ./channel { Channel, Drop, Glaze, Position, Rider, gap, top_pace }
 import ./fork
 import ./lattice { Outlet, Peg }
 import ./motion
@@ -107,11 +107,31 @@ pub fn Chip.new(plan: Plan) -> Chip {
 
 // The glazes all flow alike, so this is the chip that the same run would have made in the feed's.
 pub fn Chip.reglazed(self, feed: Feed) -> Chip {
+  claim result.is_reglazed(self, feed)
+
   channels = @channels.map(channel => channel.reglazed(number => feed.glaze(number)))
   marks =
     @tile.marks.map(mark => Mark { ..mark, drop: mark.drop.reglazed(number => feed.glaze(number)) })
   Chip { ..self, channels, tile: Tile { marks } }
 }
+
+// Whether every drop and mark has the feed's glaze for its number, and all else is as in `other`.
+pub spec fn Chip.is_reglazed(self, other: Chip, feed: Feed) -> Bool {
+  identical(self, Chip { ..other, channels: @channels, tile: @tile })
+    and have_same_oil(other.channels, @channels)
+    and (every i, channel in @channels {
+      channel.riders.size == other.channels[i].riders.size
+        and every k, was in other.channels[i].riders {
+          channel.riders[k] == Rider { ..was, drop: in_glaze(was.drop, feed) }
+        }
+    })
+    and @tile.marks.size == other.tile.marks.size
+    and every i, was in other.tile.marks {
+      @tile.marks[i] == Mark { ..was, drop: in_glaze(was.drop, feed) }
+    }
+}
+
+spec fn in_glaze(drop: Drop, feed: Feed) -> Drop { Drop { ..drop, glaze: feed.glaze(drop.number) } }
 
 // Whether the oil has a way from the inlet to an outlet. The pump waits while it hasn't.
 pub fn Chip.is_flowing(self) -> Bool { fork.way_out(@channels, lattice.inlet) is not none }

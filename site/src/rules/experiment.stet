@@ -1,5 +1,6 @@
 // A chip as a person works on it: its plan, its feed, the plan's survey, and the steps to undo.
 import ./chip { Chip, Feed, GlazeCount, Spacing }
+import ./lattice { Link }
 import ./plan { Plan }
 import ./rhythm { Rhythm }
 import ./survey { Survey, Trial }
@@ -34,8 +35,16 @@ pub type Experiment {
   claim @chip.matches(@plan)
   claim every pub method except [redraw, undo, redo, start_over] { identical(@plan, old @plan) }
 
-  // The survey is about the channels that are on the plate.
-  claim @survey.plan == @plan
+  // Every entry is about the channels that are on the plate. A change to those empties the survey,
+  // and nothing else touches a finished trial, not even running the chip that was chosen from it.
+  claim identical(@survey.plan, @plan)
+  claim every pub method except [add_trial] {
+    if @plan == old @plan {
+      identical(@survey.trials, old @survey.trials)
+    } else {
+      @survey.trials.is_empty()
+    }
+  }
 
   // The chip on the plate loses no drop or mark, unless it's exchanged for another.
   claim every method except [start_over, choose, undo, redo, cross, exchange] {
@@ -59,6 +68,23 @@ pub type Experiment {
       if step is :new_chip(other, _) { @still_has(other.chip) }
     }
   }
+
+pub proof fn trials_have_the_plates_channels(experiment: Experiment, spacing: Spacing) {
+  claim if experiment.survey.trials.get(spacing) is some(trial) {
+    trial.chip.matches(experiment.plan)
+  }
+
+  if experiment.survey.trials.get(spacing) is some(trial) {
+    equal_plans_match(trial.chip, trial.plan, experiment.plan)
+  }
+}
+
+proof fn equal_plans_match(chip: Chip, one: Plan, other: Plan) {
+  require one == other, chip.matches(one)
+  claim chip.matches(other)
+
+  prove every link: Link { one.widths.get(link) == other.widths.get(link) }
+}
 
 spec fn Experiment.still_has(self, earlier: Chip) -> Bool {
   @chip.carries_on_from(earlier) or any step in @steps {
@@ -230,13 +256,26 @@ pub fn Experiment.start_over(
   @run(beats * spacing)
 }
 
-pub fn Experiment.add_trial(edit self, take trial: Trial) { @survey.add(trial) }
+pub fn Experiment.add_trial(edit self, take trial: Trial) {
+  claim identical(self, Experiment { ..old self, survey: @survey })
+
+  @survey.add(trial)
+}
 
 // Puts the chip away for Undo, and a finished trial's on the plate. The survey keeps its own.
 pub fn Experiment.choose(edit self, spacing: Spacing, showing: Showing) {
   require @survey.trials.has(spacing)
+  spec trial = (old @survey).trials[spacing]
+  claim @chip.is_reglazed(trial.chip, @feed) and @feed.spacing == spacing
+  claim @has_one_more_step(old self)
+  claim @steps.last() is some(:new_chip(left, _)) and (old self).has_on_plate(left)
+
+  // The page then says just what the entry promised.
+  claim @rhythm() == trial.entry.rhythm and @chip.is_held_up() == trial.entry.is_held_up
 
   chip = @survey.trials[spacing].chip.reglazed(@feed)
+  proof trials_have_the_plates_channels(self, spacing)
+  proof rhythm.ignores_glazes(chip.tile, trial.chip.tile)
   earlier = @exchange(Shelved { plan: @plan, chip, spacing, undisturbed_since: 0 })
   @record(:new_chip(earlier, showing))
 }

@@ -1,4 +1,3 @@
-import ./lattice { Link }
 import ./layouts { Layout }
 
 const stem = Link { first: 81, second: 82 }

@@ -1,4 +1,5 @@
 // Reads the latest marks on the tile for a pattern.
+import ./channel { Drop }
 import ./tile { Mark, Tile, beat }
 
 // `repeats` holds how many drops go by before the pattern comes round again.
@@ -16,10 +17,25 @@ const tolerance = beat / 8
 // allow for drops that take a long way round.
 const window = 6 * longest_repeat
 
+// The marks that are read. They're all given one glaze, so that colors can't count.
+fn latest(tile: Tile) -> List<Mark> {
+  tile.marks[max(tile.marks.size - window, 0)..].map(in_cobalt)
+}
+
+fn in_cobalt(mark: Mark) -> Mark { Mark { ..mark, drop: Drop { ..mark.drop, glaze: :cobalt } } }
+
+pub proof fn ignores_glazes(one: Tile, other: Tile) {
+  require one.marks.size == other.marks.size
+  require every i, mark in one.marks { in_cobalt(mark) == in_cobalt(other.marks[i]) }
+  claim identical(latest(one), latest(other))
+}
+
 // Only the drops from number `since` on are read, so that a pattern from before a change doesn't
 // count.
-pub fn find(tile: Tile, since: Int) -> Rhythm {
-  recent = tile.marks[max(tile.marks.size - window, 0)..].filter(mark => mark.drop.number >= since)
+pub fn find(tile: Tile, since: Int) -> Rhythm { find_among(latest(tile), since) }
+
+fn find_among(marks: [Mark], since: Int) -> Rhythm {
+  recent = marks.filter(mark => mark.drop.number >= since)
   arrivals = longest_run(recent.sorted_by(mark => mark.drop.number))
   periods = List
     .filled_by(longest_repeat, k => k + 1)

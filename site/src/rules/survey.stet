@@ -18,9 +18,12 @@ pub type Trial {
   pub readonly entry: Entry,
 }
   claim @chip.matches(@plan)
+  claim @entry.rhythm == rhythm.find(@chip.tile, 0) and @entry.is_held_up == @chip.is_held_up()
 
 // This can take many seconds. It has one glaze, since a chip is reglazed when it's chosen.
 pub fn Trial.run(plan: Plan, spacing: Spacing) -> Trial {
+  claim identical(result.plan, plan) and result.spacing == spacing
+
   var chip = Chip(plan)
   for _ in 0..trial_beats * spacing { chip.tick(Feed { spacing, glazes: 1 }) }
 
@@ -36,11 +39,26 @@ pub fn Survey.new(plan: Plan) -> Survey { Survey { plan } }
 
 // Empties the survey, unless these are the channels and widths that it's about already.
 pub fn Survey.follow(edit self, plan: Plan) {
-  if plan != @plan { self = Survey(plan) }
+  claim identical(@plan, plan)
+  claim if plan == old @plan { identical(@trials, old @trials) } else { @trials.is_empty() }
+
+  if plan != @plan { @trials.clear() }
+  @plan = plan
 }
 
 // A trial is dropped if the channels were changed while it ran.
 pub fn Survey.add(edit self, take trial: Trial) {
+  claim identical(@plan, old @plan)
+  claim if trial.plan == @plan {
+    @entry(trial.spacing) == trial.entry
+  } else {
+    identical(self, old self)
+  }
+
+  claim every spacing: Spacing {
+    spacing == trial.spacing or identical(@trials.get(spacing), (old @trials).get(spacing))
+  }
+
   if trial.plan == @plan { @trials[trial.spacing] = trial }
 }
 
@@ -48,7 +66,21 @@ pub fn Survey.entry(self, spacing: Spacing) -> Entry? { @trials.get(spacing)?.en
 
 // The spacing to try next, which is the unfinished one nearest the dial's, or the shorter of two.
 pub fn Survey.next(self, dial: Spacing) -> Spacing? {
-  spacings.filter(spacing => not @trials.has(spacing)).min_by(spacing => (spacing - dial).abs())
+  claim if result is some(chosen) { not @trials.has(chosen) }
+  claim every other: Spacing {
+    @trials.has(other)
+      or (result is some(chosen)
+        and ((chosen - dial).abs(), chosen) <= ((other - dial).abs(), other))
+  }
+
+  for distance in 0..spacings.size {
+    invariant every other: Spacing { (other - dial).abs() >= distance or @trials.has(other) }
+
+    if Spacing.of(dial - distance) is some(shorter) and not @trials.has(shorter) { return shorter }
+    if Spacing.of(dial + distance) is some(longer) and not @trials.has(longer) { return longer }
+  }
+
+  none
 }
 
 // How many entries repeat, which a steady beat does too.
