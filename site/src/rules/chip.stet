@@ -325,6 +325,7 @@ fn Chip.resize_or_erase(edit self, plan: Plan) {
   for index in reverse 0..@channels.size {
     invariant every i in 0..index { @channels[i] == start.channels[i] }
 
+    // Each channel that has had its turn still has its drops, or has had them blotted.
     invariant every i in index..start.channels.size {
       @has_kept_or_blotted(start.channels[i], plan)
     }

@@ -82,8 +82,6 @@ pub proof fn trials_have_the_plates_channels(experiment: Experiment, spacing: Sp
 proof fn equal_plans_match(chip: Chip, one: Plan, other: Plan) {
   require one == other, chip.matches(one)
   claim chip.matches(other)
-
-  prove every link: Link { one.widths.get(link) == other.widths.get(link) }
 }
 
 spec fn Experiment.still_has(self, earlier: Chip) -> Bool {

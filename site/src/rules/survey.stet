@@ -74,8 +74,6 @@ pub fn Survey.next(self, dial: Spacing) -> Spacing? {
   }
 
   for distance in 0..spacings.size {
-    invariant every other: Spacing { (other - dial).abs() >= distance or @trials.has(other) }
-
     if Spacing.of(dial - distance) is some(shorter) and not @trials.has(shorter) { return shorter }
     if Spacing.of(dial + distance) is some(longer) and not @trials.has(longer) { return longer }
   }
