@@ -132,6 +132,7 @@ div.slab { grid-template: repeat(var(--down), minmax(0, 1fr)) / repeat(var(--acr
 .legend .sign:not(.held) { border: 0; }
 .legend .short, .legend .long { width: 11px; height: 11px; }
 
+dialog h2:focus { outline: none; }
 dialog p { color: var(--foreground); }
 dl.shortcuts { display: block; columns: 2; column-gap: 2rem; }
 

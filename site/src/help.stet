@@ -61,7 +61,8 @@ pub fn hear(key: KeyEvent) {
 pub view Explanation() {
   if @is_open {
     <dialog.Dialog aria-label="How it works" on.close={@is_open = false}>
-      <h2>"How it works"</h2>
+      // If Close had the focus, a small screen would open on the end of the text.
+      <h2 tabindex="-1" autofocus>"How it works"</h2>
       <p>
         "Oil is pumped in on the left, and glows where it runs hardest. At a fork, a drop takes the "
         "branch with the strongest flow, as the needle shows. But it then blocks that branch a "

@@ -37,6 +37,13 @@ test "the help explains the world, and closes again" {
   expect tab.count(css("dialog")) == 0
 }
 
+test "on a phone, the help opens at its title" {
+  tab = open_tab("/")
+  tab.resize(390, 640)
+  tab.click("Help")
+  expect tab.bounding_box(css("dialog h2")).y > 0.0
+}
+
 test "holding down S invents one chip, so one Undo brings the drawing back" {
   tab = open_tab("/")
   tab.key_down("s")
