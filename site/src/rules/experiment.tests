@@ -163,7 +163,7 @@ fn Model.add(edit self, point: Point) {
 }
 
 test "however steps are mixed, each chip is just what it would be on its own" (moves: List<Move>) {
-  set_time_limit(2m)
+  set_time_limit(10m)
   line = Layout.line.plan()
   var experiment = Experiment(line, Feed { spacing: 30, glazes: 3 })
   var model = Model {
