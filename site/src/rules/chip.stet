@@ -133,6 +133,26 @@ pub spec fn Chip.is_reglazed(self, other: Chip, feed: Feed) -> Bool {
 
 spec fn in_glaze(drop: Drop, feed: Feed) -> Drop { Drop { ..drop, glaze: feed.glaze(drop.number) } }
 
+// The same chip, with the plan's other links too. They're meant to be idle, so that no oil runs in
+// them, and the flows needn't be worked out again.
+pub fn Chip.extended(self, plan: Plan) -> Chip {
+  proved require every channel in @channels { plan.widths.get(channel.link()) == channel.width }
+  claim result.matches(plan) and result.is_extension_of(self)
+
+  var chip = self
+  chip.add_missing(plan)
+  chip
+}
+
+// Whether this is `other` but for some more channels, which have no drops and no flow.
+pub spec fn Chip.is_extension_of(self, other: Chip) -> Bool {
+  identical(self, Chip { ..other, channels: @channels })
+    and @channels.starts_with(other.channels)
+    and every i in other.channels.size..@channels.size {
+      @channels[i].riders.is_empty() and @channels[i].flow == 0
+    }
+}
+
 // Whether the oil has a way from the inlet to an outlet. The pump waits while it hasn't.
 pub fn Chip.is_flowing(self) -> Bool { fork.way_out(@channels, lattice.inlet) is not none }
 

@@ -1,5 +1,6 @@
 import random
 import ./channel { gap, length }
+import ./idle
 import ./lattice { Link }
 import ./layouts { Layout }
 import ./surprise
@@ -361,4 +362,40 @@ test "a chip that's reglazed is just the one that would have run in those glazes
   }
 
   expect chip.reglazed(other) == model
+}
+
+// A surprise, among stray links of any width. Some join up, and the rest are islands and dead ends.
+fn littered(seed: u32) -> Plan {
+  var rng = random.new(seed), plan = surprise.plan(seed)
+  for _ in 0..rng.below(120) {
+    peg: Peg = rng.below(lattice.peg_count)
+    near = lattice.neighbors(peg)
+    link = lattice.link_between(peg, near[rng.below(near.size)]) else panic("they're neighbors")
+    plan.draw(link)
+    plan.resize(link, rng.below(5) - 2)
+  }
+
+  plan
+}
+
+test "a chip that's given its idle links late is just the one that ran with them" (
+  seed: u32,
+  feed: Feed,
+) {
+  set_time_limit(5m)
+  plan = littered(seed)
+  var bare = Chip(idle.working_part(plan)), whole = Chip(plan)
+  while whole.tile.marks.size < 12 {
+    bare.tick(feed)
+    whole.tick(feed)
+  }
+
+  expect in_link_order(bare.extended(plan)) == in_link_order(whole)
+}
+
+fn in_link_order(chip: Chip) -> Chip {
+  Chip {
+    ..chip,
+    channels: chip.channels.sorted_by(channel => (channel.link().first, channel.link().second)),
+  }
 }
