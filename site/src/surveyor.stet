@@ -21,7 +21,7 @@ task fill {
     and @next is not none
     and studio.experiment.chip.is_flowing()
     and not hand.is_redrawing
-  restart on studio.experiment.plan
+  restart on studio.experiment.survey.working
 
   while @next is some(spacing) {
     plan = studio.experiment.plan

@@ -1,5 +1,6 @@
 // A chip as a person works on it: its plan, its feed, the plan's survey, and the steps to undo.
 import ./chip { Chip, Feed, GlazeCount, Spacing }
+import ./idle
 import ./lattice { Link }
 import ./plan { Plan }
 import ./rhythm { Rhythm }
@@ -35,11 +36,11 @@ pub type Experiment {
   claim @chip.matches(@plan)
   claim every pub method except [redraw, undo, redo, start_over] { identical(@plan, old @plan) }
 
-  // Every entry is about the channels that are on the plate. A change to those empties the survey,
-  // and nothing else touches a finished trial, not even running the chip that was chosen from it.
-  claim identical(@survey.plan, @plan)
+  // Every entry is about the plate's working links. A change to those empties the survey, and
+  // nothing else touches a finished trial, not even running the chip that was chosen from it.
+  claim identical(@survey.working, idle.working_part(@plan))
   claim every pub method except [add_trial] {
-    if @plan == old @plan {
+    if idle.working_part(@plan) == idle.working_part(old @plan) {
       identical(@survey.trials, old @survey.trials)
     } else {
       @survey.trials.is_empty()
@@ -69,13 +70,13 @@ pub type Experiment {
     }
   }
 
-pub proof fn trials_have_the_plates_channels(experiment: Experiment, spacing: Spacing) {
+pub proof fn trials_have_the_working_links(experiment: Experiment, spacing: Spacing) {
   claim if experiment.survey.trials.get(spacing) is some(trial) {
-    trial.chip.matches(experiment.plan)
+    trial.chip.matches(idle.working_part(experiment.plan))
   }
 
   if experiment.survey.trials.get(spacing) is some(trial) {
-    equal_plans_match(trial.chip, trial.plan, experiment.plan)
+    equal_plans_match(trial.chip, trial.working, experiment.survey.working)
   }
 }
 
@@ -260,19 +261,20 @@ pub fn Experiment.add_trial(edit self, take trial: Trial) {
   @survey.add(trial)
 }
 
-// Puts the chip away for Undo, and a finished trial's on the plate. The survey keeps its own.
+// Puts the chip away for Undo, and a finished trial's on the plate, with the idle links that are
+// drawn now. The survey keeps its own.
 pub fn Experiment.choose(edit self, spacing: Spacing, showing: Showing) {
   require @survey.trials.has(spacing)
   spec trial = (old @survey).trials[spacing]
-  claim @chip.is_reglazed(trial.chip, @feed) and @feed.spacing == spacing
+  claim @chip.is_extension_of(trial.chip.reglazed(@feed)) and @feed.spacing == spacing
   claim @has_one_more_step(old self)
   claim @steps.last() is some(:new_chip(left, _)) and (old self).has_on_plate(left)
 
   // The page then says just what the entry promised.
   claim @rhythm() == trial.entry.rhythm and @chip.is_held_up() == trial.entry.is_held_up
 
-  chip = @survey.trials[spacing].chip.reglazed(@feed)
-  proof trials_have_the_plates_channels(self, spacing)
+  proof trials_have_the_working_links(self, spacing)
+  chip = @survey.trials[spacing].chip.reglazed(@feed).extended(@plan)
   proof rhythm.ignores_glazes(chip.tile, trial.chip.tile)
   earlier = @exchange(Shelved { plan: @plan, chip, spacing, undisturbed_since: 0 })
   @record(:new_chip(earlier, showing))

@@ -1,6 +1,9 @@
 import ./layouts { Layout }
 
 const stem = Link { first: 81, second: 82 }
+
+// This is a dead end at the inlet, whatever the layout.
+const spur = Link { first: 68, second: 81 }
 const usual = Showing { row_beats: 24, since: 0 }
 
 fn steady_ladder() -> Experiment {
@@ -110,12 +113,31 @@ test "a chosen trial is what it promised, in today's glazes, each time that it's
   }
 }
 
+test "a chosen trial has the idle links that are drawn now, and not those that it was run with" {
+  set_time_limit(2m)
+  var earlier = Layout.ring.plan(), later = Layout.ring.plan()
+  earlier.trace(4, 6, `---`)
+  later.trace(4, 6, `-<`)
+  later.trace(0, 0, `-->`)
+
+  var experiment = Experiment(earlier, Feed { spacing: 26, glazes: 3 })
+  experiment.add_trial(Trial.run(earlier, 12))
+  experiment.redraw(later)
+  experiment.choose(12, usual)
+  expect experiment.rhythm() == :repeats(55) and experiment.chip.is_held_up()
+
+  var fresh = Experiment(later, Feed { spacing: 12, glazes: 3 })
+  fresh.run(700 * 12)
+  expect experiment.chip == fresh.chip and experiment.plan == later
+}
+
 // Only two spacings are surveyed, so that a move often chooses one that's finished.
 type Short = Int where 12 <= it <= 13
 
 type Move =
   | run
   | toggle_stem
+  | toggle_spur
   | choose(Layout)
   | undo
   | redo
@@ -145,10 +167,22 @@ fn Model.run(edit self, ticks: Int) {
   for _ in 0..ticks { @plate().chip.tick(feed) }
 }
 
+// The spur is always idle, and so is every other link while the stem is gone.
+fn working_in(plan: Plan) -> Plan {
+  Plan { widths: plan.widths.filter((link, _) => link != spur and plan.widths.has(stem)) }
+}
+
+// The same plan, with its links in the order of a chip's, so that `==` can compare their chips.
+fn in_order_of(chip: Chip, plan: Plan) -> Plan {
+  order = chip.channels.map(channel => channel.link())
+  links = plan.widths.keys().sorted_by(link => order.find(link) else panic("a link is missing"))
+  Plan { widths: Map.of(links, link => (link, plan.widths[link])) }
+}
+
 fn Model.go_to(edit self, point: Int) {
   if not 0 <= point < @points.size { return }
   is_stroke = @points[point].plate == @points[@at].plate
-  if @points[point].plan != @points[@at].plan { @surveyed = Set() }
+  if working_in(@points[point].plan) != working_in(@points[@at].plan) { @surveyed = Set() }
   @at = point
   if is_stroke {
     plan = copy @points[point].plan
@@ -177,10 +211,11 @@ test "however steps are mixed, each chip is just what it would be on its own" (m
         experiment.run(150)
         model.run(150)
       }
-      :toggle_stem => {
+      :toggle_stem | :toggle_spur => {
+        link = if move == :toggle_stem { stem } else { spur }
         before = copy experiment.plan
         var plan = copy before
-        if plan.widths.has(stem) { plan.erase(stem) } else { plan.draw(stem) }
+        if plan.widths.has(link) { plan.erase(link) } else { plan.draw(link) }
         experiment.redraw(plan)
         experiment.finish_stroke(before)
         model.add(Point { plate: model.points[model.at].plate, plan })
@@ -216,7 +251,7 @@ test "however steps are mixed, each chip is just what it would be on its own" (m
       :choose_entry(spacing) => if model.surveyed.has(spacing) {
         experiment.choose(spacing, usual)
         plan = copy model.points[model.at].plan
-        model.plates.push(Plate { chip: Chip(plan), spacing })
+        model.plates.push(Plate { chip: Chip(in_order_of(experiment.chip, plan)), spacing })
         model.add(Point { plate: model.plates.size - 1, plan })
         model.run(700 * spacing)
       }

@@ -1,5 +1,6 @@
 // A drawing's rhythms at every spacing. Each comes from a trial, whose chip is kept as it ended.
 import ./chip { Chip, Feed, Spacing }
+import ./idle
 import ./plan { Plan }
 import ./rhythm { Rhythm }
 
@@ -11,45 +12,48 @@ const trial_beats = 700
 // What the page would say of a chip.
 pub data Entry { rhythm: Rhythm, is_held_up: Bool }
 
+// A trial leaves out the idle links, so it holds good whatever becomes of them.
 pub type Trial {
-  pub readonly plan: Plan,
+  pub readonly working: Plan,
   pub readonly spacing: Spacing,
   pub readonly chip: Chip,
   pub readonly entry: Entry,
 }
-  claim @chip.matches(@plan)
+  claim @chip.matches(@working)
   claim @entry.rhythm == rhythm.find(@chip.tile, 0) and @entry.is_held_up == @chip.is_held_up()
 
 // This can take many seconds. It has one glaze, since a chip is reglazed when it's chosen.
 pub fn Trial.run(plan: Plan, spacing: Spacing) -> Trial {
-  claim identical(result.plan, plan) and result.spacing == spacing
+  claim identical(result.working, idle.working_part(plan)) and result.spacing == spacing
 
-  var chip = Chip(plan)
+  working = idle.working_part(plan)
+  var chip = Chip(working)
   for _ in 0..trial_beats * spacing { chip.tick(Feed { spacing, glazes: 1 }) }
 
   entry = Entry { rhythm: rhythm.find(chip.tile, 0), is_held_up: chip.is_held_up() }
-  Trial { plan, spacing, chip, entry }
+  Trial { working, spacing, chip, entry }
 }
 
 // `trials` has those that are finished.
-pub type Survey { pub readonly plan: Plan, pub readonly trials: Map<Spacing, Trial> = Map() }
-  claim every spacing, trial in @trials { trial.spacing == spacing and trial.plan == @plan }
+pub type Survey { pub readonly working: Plan, pub readonly trials: Map<Spacing, Trial> = Map() }
+  claim every spacing, trial in @trials { trial.spacing == spacing and trial.working == @working }
 
-pub fn Survey.new(plan: Plan) -> Survey { Survey { plan } }
+pub fn Survey.new(plan: Plan) -> Survey { Survey { working: idle.working_part(plan) } }
 
-// Empties the survey, unless these are the channels and widths that it's about already.
+// Empties the survey, unless the plan has the working links and widths that it's about already.
 pub fn Survey.follow(edit self, plan: Plan) {
-  claim identical(@plan, plan)
-  claim if plan == old @plan { identical(@trials, old @trials) } else { @trials.is_empty() }
+  claim identical(@working, idle.working_part(plan))
+  claim if @working == old @working { identical(@trials, old @trials) } else { @trials.is_empty() }
 
-  if plan != @plan { @trials.clear() }
-  @plan = plan
+  working = idle.working_part(plan)
+  if working != @working { @trials.clear() }
+  @working = working
 }
 
-// A trial is dropped if the channels were changed while it ran.
+// A trial is dropped if the working links were changed while it ran.
 pub fn Survey.add(edit self, take trial: Trial) {
-  claim identical(@plan, old @plan)
-  claim if trial.plan == @plan {
+  claim identical(@working, old @working)
+  claim if trial.working == @working {
     @entry(trial.spacing) == trial.entry
   } else {
     identical(self, old self)
@@ -59,7 +63,7 @@ pub fn Survey.add(edit self, take trial: Trial) {
     spacing == trial.spacing or identical(@trials.get(spacing), (old @trials).get(spacing))
   }
 
-  if trial.plan == @plan { @trials[trial.spacing] = trial }
+  if trial.working == @working { @trials[trial.spacing] = trial }
 }
 
 pub fn Survey.entry(self, spacing: Spacing) -> Entry? { @trials.get(spacing)?.entry }

@@ -54,3 +54,23 @@ test "a change of width empties the survey, but the same links in another order 
   survey.follow(line)
   expect survey.entry(12) is none
 }
+
+test "idle links change no entry, and a trial that was under way as they changed still counts" {
+  line = Layout.line.plan()
+  var littered = copy line, pinched = copy line
+  littered.trace(4, 6, `//`)
+  pinched.trace(4, 6, `/<`)
+  pinched.trace(0, 0, `--->`)
+
+  var survey = Survey(littered)
+  survey.add(Trial.run(littered, 12))
+  under_way = Trial.run(littered, 13)
+  for plan in [line, pinched] { survey.follow(plan) }
+  survey.add(under_way)
+  expect survey.trials.keys() == [12, 13] and survey.repeats() == 2
+
+  // This makes a ring of the dead end.
+  pinched.trace(5, 5, `\`)
+  survey.follow(pinched)
+  expect survey.trials.is_empty()
+}
