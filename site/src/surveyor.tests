@@ -1,9 +1,12 @@
-import shading { vec2 }
+import shading { Vec2, vec2 }
 import test_tabs { BrowserTab, TestColor, css, open_tab, wait }
 import ./looking {
-  color_at, entry, erase_inlet_link, finished, grid, layout_shown, open_page, point_at, progress,
-  stage_of, tally, wait_for_trials, wait_unseen,
+  brightness, color_at, dials, entry, erase_inlet_link, finished, grid, layout_shown, open_page,
+  point_at, progress, stage_of, stroke, tally, verdict, wait_for_trials, wait_unseen,
 }
+import ./rules/drawing
+import ./rules/layouts { Layout }
+import ./rules/plan { Plan }
 import ./rules/survey { spacings }
 
 with test_tabs
@@ -170,4 +173,219 @@ test "surveying changes no mark, step or save, and closing it keeps the finished
 
   wait_for_trials(1)
   expect finished(tab) == [14] + first_ten
+}
+
+fn open_loop() -> BrowserTab {
+  tab = open_page(width: 1280, height: 800)
+  tab.set_gpu_drawing(false)
+  tab.click("Loop")
+  expect tally(tab) == "700 released = 24 in channels + 676 printed"
+  tab
+}
+
+fn finished_names(tab: BrowserTab) -> List<Text> {
+  finished(tab).map(spacing => tab.name_of(entry(spacing)))
+}
+
+fn has_five_entries(tab: BrowserTab) -> Bool {
+  progress(tab) == "Surveyed 5 of 61"
+    and finished_names(tab) == [
+      "0.40 s: Repeats every 21 drops",
+      "0.42 s: No repeat in sight",
+      "0.43 s: Repeats every 19 drops",
+      "0.45 s: Repeats every 21 drops",
+      "0.47 s: No repeat in sight",
+    ]
+}
+
+// The chart is left open. Loop's fork is at column 4 of row 6, and its branches merge at column 22.
+fn loop_with_five_entries() -> BrowserTab {
+  tab = open_loop()
+  tab.click("Survey")
+  wait_for_trials(5)
+  expect has_five_entries(tab)
+  tab
+}
+
+fn use_tool(tab: BrowserTab, tool: Str, path: [Vec2]) {
+  tab.click(tool)
+  stroke(tab, path)
+}
+
+test "a stray stroke keeps a whole survey, and so do its Undo and Redo" {
+  set_time_limit(15m)
+  tab = open_loop()
+  tab.click("Survey")
+  wait_for_trials(61)
+  whole = ("Repeats at 45 of 61 spacings", names(tab))
+  expect progress(tab) == whole.0
+
+  // No time passes in this test from here on, so no trial could put an entry back.
+  point_at(tab, grid(0, 0))
+  tab.pointer_down()
+  point_at(tab, grid(6, 0))
+  expect layout_shown(tab).is_empty() and (progress(tab), names(tab)) == whole
+
+  tab.pointer_up()
+  expect (progress(tab), names(tab)) == whole
+
+  tab.click("Undo")
+  expect layout_shown(tab) == ["Loop"] and (progress(tab), names(tab)) == whole
+
+  tab.click("Redo")
+  expect layout_shown(tab).is_empty() and (progress(tab), names(tab)) == whole
+}
+
+test "dead ends can be drawn, pinched, widened and erased, and the survey then goes on" {
+  set_time_limit(5m)
+  tab = loop_with_five_entries()
+  tab.click("Survey")
+  stroke(tab, [grid(4, 6), grid(20, 6)])
+  use_tool(tab, "Pinch", [grid(5, 6)])
+  use_tool(tab, "Widen", [grid(7, 6)])
+  use_tool(tab, "Erase", [grid(19, 6)])
+  use_tool(tab, "Draw", [grid(0, 6), grid(1, 5)])
+  stroke(tab, [grid(26, 6), grid(25, 5)])
+  expect saved_plan(tab) == loop_with([(4, 6, `-<->-----`), (0, 6, `/`), (25, 5, `\`)])
+
+  tab.click("Survey")
+  expect has_five_entries(tab)
+
+  wait_for_trials(1)
+  expect progress(tab) == "Surveyed 6 of 61"
+  expect tab.name_of(entry(23)) == "0.38 s: Repeats every 23 drops"
+}
+
+fn saved_plan(tab: BrowserTab) -> Plan {
+  text = tab.stored(:local, "drawing") else panic("nothing is saved")
+  Plan { widths: (drawing.read(text) else panic("the save can't be read")).widths }
+}
+
+fn loop_with(routes: [(Int, Int, Str)]) -> Plan {
+  var plan = Layout.ring.plan()
+  for (column, row, route) in routes { plan.trace(column, row, route) }
+  plan
+}
+
+test "trials wait for a stroke of idle links, which empties the survey as soon as they work" {
+  set_time_limit(5m)
+  tab = loop_with_five_entries()
+  point_at(tab, grid(4, 6))
+  tab.pointer_down()
+  point_at(tab, grid(20, 6))
+  wait(1s)
+  expect has_five_entries(tab)
+
+  point_at(tab, grid(22, 6))
+  expect progress(tab) == "Surveyed 0 of 61"
+
+  tab.pointer_up()
+  wait_for_trials(3)
+  expect finished_names(tab) == ["0.42", "0.43", "0.45"].map(at => "{at} s: No repeat in sight")
+
+  tab.click("Undo")
+  expect progress(tab) == "Surveyed 0 of 61"
+
+  wait_for_trials(1)
+  expect finished_names(tab) == ["0.43 s: Repeats every 19 drops"]
+}
+
+test "rubbing out what's left of a cut branch keeps the survey, and cutting the way doesn't" {
+  set_time_limit(5m)
+  tab = open_loop()
+  use_tool(tab, "Erase", [grid(10, 1)])
+  expect tally(tab) == "700 released = 23 in channels + 677 printed"
+
+  tab.click("Survey")
+  wait_for_trials(5)
+  steady = ["0.40", "0.42", "0.43", "0.45", "0.47"].map(at => "{at} s: A steady beat")
+  expect finished_names(tab) == steady
+
+  tab.click("Survey")
+  stroke(tab, [grid(4.5, 5.5), grid(9, 1), grid(17, 1), grid(21.5, 5.5)])
+  expect tally(tab) == "700 released = 15 in channels + 685 printed"
+  expect saved_plan(tab).widths.size == Layout.ring.plan().widths.size - 14
+
+  tab.click("Survey")
+  expect progress(tab) == "Surveyed 5 of 61" and finished_names(tab) == steady
+
+  stroke(tab, [grid(1, 6)])
+  expect progress(tab) == "Nothing to survey"
+
+  tab.click("Undo")
+  expect progress(tab) == "Surveyed 0 of 61"
+}
+
+test "a ring that's on its own is idle, but closing one on a stalk empties the survey" {
+  set_time_limit(5m)
+  tab = loop_with_five_entries()
+  tab.click("Survey")
+  stroke(tab, [grid(0, 0), grid(2, 0), grid(1, 1), grid(0, 0)])
+  stroke(tab, [grid(4, 6), grid(14, 6)])
+  stroke(tab, [grid(12, 6), grid(13, 5)])
+  expect saved_plan(tab) == loop_with([(0, 0, `-j`), (0, 0, `\`), (4, 6, `-----`), (12, 6, `/`)])
+
+  tab.click("Survey")
+  expect has_five_entries(tab)
+
+  stroke(tab, [grid(13, 5), grid(14, 6)])
+  expect progress(tab) == "Surveyed 0 of 61"
+
+  wait_for_trials(1)
+  expect finished_names(tab) == ["0.43 s: Repeats every 19 drops"]
+}
+
+test "a layout that only takes idle links away keeps the survey, and so does undoing it" {
+  set_time_limit(5m)
+  tab = loop_with_five_entries()
+  tab.click("Survey")
+  stroke(tab, [grid(0, 0), grid(6, 0)])
+  for button in ["Loop", "Undo", "Survey"] { tab.click(button) }
+  expect saved_plan(tab) == loop_with([(0, 0, `---`)]) and has_five_entries(tab)
+
+  use_tool(tab, "Pinch", [grid(1, 6)])
+  expect progress(tab) == "Surveyed 0 of 61"
+}
+
+test "a trial that's under way goes on through a key's stroke of an idle link, and its Undo" {
+  set_time_limit(5m)
+  tab = open_loop()
+  tab.click("Survey")
+  wait(4ms)
+  tab.press_in(css("canvas"), "shift+up")
+  expect saved_plan(tab) == loop_with([(0, 6, `/`)])
+
+  wait(4ms)
+  tab.click("Undo")
+  wait(2ms)
+  expect finished(tab) == [26]
+}
+
+test "a kept entry can be chosen in the middle of a stroke, and leaves the drawing as it is" {
+  set_time_limit(5m)
+  tab = open_loop()
+  stroke(tab, [grid(0, 12), grid(4, 12)])
+  tab.click("Survey")
+  wait_for_trials(3)
+  tab.click("Undo")
+  point_at(tab, grid(4, 6))
+  tab.pointer_down()
+  point_at(tab, grid(10, 6))
+  tab.press_in(entry(27), "enter")
+  tab.pointer_up()
+  tab.hover(css("h1"))
+  expect verdict(tab) == ["Repeats every 21 drops"] and finished(tab) == [25, 26, 27]
+  expect saved_plan(tab) == loop_with([(4, 6, `---`)])
+
+  // The stray links from the time of the trial are gone, and the new ones show, with no oil's glow.
+  tab.click("Survey")
+  wait_unseen(tab, 0s)
+  expect brightness(color_at(tab, grid(1, 12))) < 60
+  expect 75 < brightness(color_at(tab, grid(9, 6))) < 130
+
+  tab.click("Undo")
+  expect dials(tab)[0] == "0.43 s" and layout_shown(tab).is_empty()
+
+  tab.click("Undo")
+  expect layout_shown(tab) == ["Loop"]
 }
