@@ -136,8 +136,9 @@ spec fn in_glaze(drop: Drop, feed: Feed) -> Drop { Drop { ..drop, glaze: feed.gl
 // The same chip, with the plan's other links too. They're meant to be idle, so that no oil runs in
 // them, and the flows needn't be worked out again.
 pub fn Chip.extended(self, plan: Plan) -> Chip {
-  proved require every channel in @channels { plan.widths.get(channel.link()) == channel.width }
+  require every channel in @channels { plan.widths.get(channel.link()) == channel.width }
   claim result.matches(plan) and result.is_extension_of(self)
+  claim result.is_held_up() == @is_held_up()
 
   var chip = self
   chip.add_missing(plan)

@@ -39,6 +39,7 @@ pub type Experiment {
   // Every entry is about the plate's working links. A change to those empties the survey, and
   // nothing else touches a finished trial, not even running the chip that was chosen from it.
   claim identical(@survey.working, idle.working_part(@plan))
+  claim idle.is_part_of(@survey.working, @plan)
   claim every pub method except [add_trial] {
     if idle.working_part(@plan) == idle.working_part(old @plan) {
       identical(@survey.trials, old @survey.trials)
@@ -73,6 +74,9 @@ pub type Experiment {
 pub proof fn trials_have_the_working_links(experiment: Experiment, spacing: Spacing) {
   claim if experiment.survey.trials.get(spacing) is some(trial) {
     trial.chip.matches(idle.working_part(experiment.plan))
+      and every channel in trial.chip.channels {
+        experiment.plan.widths.get(channel.link()) == channel.width
+      }
   }
 
   if experiment.survey.trials.get(spacing) is some(trial) {
@@ -257,6 +261,8 @@ pub fn Experiment.start_over(
 
 pub fn Experiment.add_trial(edit self, take trial: Trial) {
   claim identical(self, Experiment { ..old self, survey: @survey })
+  claim if trial.working == @survey.working { @survey.entry(trial.spacing) == trial.entry }
+  claim every spacing, _ in old @survey.trials { @survey.trials.has(spacing) }
 
   @survey.add(trial)
 }
@@ -273,7 +279,11 @@ pub fn Experiment.choose(edit self, spacing: Spacing, showing: Showing) {
   // The page then says just what the entry promised.
   claim @rhythm() == trial.entry.rhythm and @chip.is_held_up() == trial.entry.is_held_up
 
-  proof trials_have_the_working_links(self, spacing)
+  prove trial.chip.matches(trial.working) and trial.working == @survey.working
+  prove every channel in trial.chip.channels { @plan.widths.get(channel.link()) == channel.width }
+
+  // allow(slow-guard): it runs once for each choice. As a `proved require`, it would make all of
+  // Chip's proofs assume that `rhythm.find` returns.
   chip = @survey.trials[spacing].chip.reglazed(@feed).extended(@plan)
   proof rhythm.ignores_glazes(chip.tile, trial.chip.tile)
   earlier = @exchange(Shelved { plan: @plan, chip, spacing, undisturbed_since: 0 })
