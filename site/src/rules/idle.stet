@@ -7,14 +7,10 @@ import ./plan { Plan }
 pub fn working_part(plan: Plan) -> Plan {
   claim terminates
   claim never panics
-  claim every link: Link {
-    result.widths.get(link)
-      == if pegs_joined_to_inlet(plan).has(link.first)
-          and without_dead_ends(plan).widths.has(link) {
-            plan.widths.get(link)
-          } else {
-            none
-          }
+  claim is_part_of(result, plan)
+  claim every link, _ in plan.widths {
+    result.widths.has(link)
+      == (pegs_joined_to_inlet(plan).has(link.first) and without_dead_ends(plan).widths.has(link))
   }
 
   (joined, trimmed) = (pegs_joined_to_inlet(plan), without_dead_ends(plan))
@@ -38,12 +34,17 @@ fn pegs_joined_to_inlet(plan: Plan) -> Set<Peg> {
 
   var joined = Set.of([lattice.inlet])
   loop {
+    invariant joined.has(lattice.inlet)
     decreases lattice.peg_count - joined.size
 
     spec size = joined.size
     var has_grown = false
     for link, _ in plan.widths {
+      invariant joined.has(lattice.inlet)
       invariant joined.size >= size + (if has_grown { 1 } else { 0 })
+      invariant has_grown or every done, _ in plan.widths {
+        _rest.has(done) or joined.has(done.first) == joined.has(done.second)
+      }
 
       if joined.has(link.first) == joined.has(link.second) { continue }
       joined.add(link.first)
@@ -51,8 +52,8 @@ fn pegs_joined_to_inlet(plan: Plan) -> Set<Peg> {
       has_grown = true
     }
 
-    proof pigeonhole_in_range(joined.keys(), peg => peg, 0, lattice.peg_count)
     if not has_grown { return joined }
+    proof pigeonhole_in_range(joined.keys(), peg => peg, 0, lattice.peg_count)
   }
 }
 
