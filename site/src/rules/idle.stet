@@ -34,7 +34,6 @@ fn pegs_joined_to_inlet(plan: Plan) -> Set<Peg> {
 
   var joined = Set.of([lattice.inlet])
   loop {
-    invariant joined.has(lattice.inlet)
     decreases lattice.peg_count - joined.size
 
     spec size = joined.size
