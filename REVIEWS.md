@@ -44,3 +44,33 @@ README.md names each of these, and each was seen.
 - **Should the page say when a save is refused?** With the browser's storage full, a stroke is drawn as usual, with no warning, and is gone after a reload.
 - **Should a dial in an old tab save that tab's channels too?** Open two tabs, draw on Loop in the second, and press Wander in the first. The second then reloads as Delta, and its drawing is gone for good. That follows your rule that the tab changed last wins.
 - **Should the page show something while a large drawing has its head start?** It has no controls until that's over. All 475 links at 1.20 s took 3.6 s here, but it isn't the worst case: without the six links at the upper and lower outlets, it took 8 s.
+
+## 2027-01-09, a second review, of cd9c30a
+Two small bugs were found, and neither loses a drop, a mark or an Undo step. This review looked where the first didn't: at the browser's settings and mishaps, at edits while the oil runs, and at very long branches.
+
+**What was tried**
+- The built page in Chromium, with a GPU that's drawn in software where one was needed. Leaving by a link and coming Back, with and without the browser's cache of pages. A crash of the GPU's process, a canvas 8,192 pixels wide, storage that's forbidden, and high contrast.
+- The keys with a dial in focus or held, with Help open, with Caps Lock, and as a Russian or French keyboard sends them. Opening or closing the survey 100 times left no pile of workers.
+- 24 sizes of window, from 320 by 256 to 3840 by 2000, with the survey open and closed. Every control could be reached, if need be by scrolling. A stroke on a scrolled page landed in the right place.
+- The rules alone, on 100,000 Surprises, which all had a fork, a way out and no idle link. Also 18,000 random strokes on 300 running chips: the counts always added up, and with a way out the pump never waited longer than 8.3 s. 60 of those drawings gave the same counts, rhythm and notice in the browser as in a native build.
+- A short pinched branch against a long winding one, in 348 runs of 4,000 beats. No true repeat was missed. In 24, the page ended by naming a regular stretch within a longer pattern, which the owner has accepted.
+
+### Bug: in high contrast, the chart shows "no repeat" and "unfinished" alike, as nothing
+**Input.** Turn on forced colors, as a contrast theme in Windows does. Here it was Chromium's emulation of `forced-colors: active`. Press Loop, open the survey, and look at it while it's about half full.
+
+**The right answer** is a zigzag at 0.42 s and a dot at 1.00 s, as README.md says. The survey's ticket asks that the kinds of entry "can be told apart at a glance, and not by color alone".
+
+**What it did.** Both are the same empty box. Repeats lose their beads and stems, and are bare numbers, apart from the dial's own. The legend has no sign beside Short, Long, No repeat or Unfinished.
+
+### Bug: an idle link at an unused outlet changes the chip that a reload opens on
+**Input.** Open the page paused, with nothing saved.
+
+1. Press Loop, set the spacing to 0.20 s, and reload. It says "Repeats every 55 drops", and 511 = 62 + 449.
+2. Draw one level link to the left from the upper outlet. It touches no other link, so it's idle. Reload.
+
+**The right answer** is the rhythm and the counts of step 1. README.md says that idle links make no difference, apart from the order of drawing. It says that the head start is shorter with more than one outlet, but oil still reaches just one.
+
+**What it did.** It says "No repeat in sight", and 304 = 62 + 242, and the rows are 24 drops long in place of 55. Erasing the link and reloading gives step 1 again. At Loop's own 0.43 s the rhythm is the same, but it opens on 400 drops in place of 700, and a third of the tile is bare. The survey isn't affected.
+
+### For the owner to decide
+- **Should a stroke end when the mouse moves with no button down?** If the page never hears the release, the tool goes on working. With Erase, a press on bare glass and then a mere hover along Loop's top rubbed out links and blotted two drops. Undo brought back the links, and the blots stayed. It isn't counted as a bug, since the release was left out by a script. A context menu that opens during a press may do the same, but that couldn't be tried here.
