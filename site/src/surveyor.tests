@@ -1,13 +1,16 @@
+import random
 import shading { Vec2, vec2 }
 import test_tabs { BrowserTab, TestColor, css, open_tab, wait }
 import ./looking {
   brightness, color_at, dials, entry, erase_inlet_link, finished, grid, layout_shown, open_page,
   point_at, progress, stage_of, stroke, tally, verdict, wait_for_trials, wait_unseen,
 }
-import ./rules/drawing
+import ./rules/chip { Feed }
+import ./rules/drawing { Drawing }
 import ./rules/layouts { Layout }
 import ./rules/plan { Plan }
 import ./rules/survey { spacings }
+import ./rules/tangles
 
 with test_tabs
 
@@ -388,4 +391,40 @@ test "a kept entry can be chosen in the middle of a stroke, and leaves the drawi
 
   tab.click("Undo")
   expect layout_shown(tab) == ["Loop"]
+}
+
+fn reload_on(tab: BrowserTab, plan: Plan) {
+  work = Drawing { widths: plan.widths, feed: Feed { spacing: 13, glazes: 3 }, wanders: false }
+  tab.store(:local, "drawing", work.text())
+  tab.reload()
+}
+
+// Surveys 0.22 s and chooses it, and gives its words and its counts.
+fn first_trial(tab: BrowserTab) -> (Text, Text) {
+  tab.click("Survey")
+  wait_for_trials(1)
+  words = tab.name_of(entry(13))
+  tab.click(entry(13))
+  tab.click("Survey")
+  (words, tally(tab))
+}
+
+test "a tangle's trial is the same without its stray link, and in any order that it's saved in" {
+  set_time_limit(15m)
+  (tab, tangle) = (open_tab("/"), tangles.dead_heat())
+  reload_on(tab, tangle)
+  first = first_trial(tab)
+  expect tangle.widths.size == 150 and first.1.starts_with("41")
+
+  use_tool(tab, "Erase", [grid(25, 0)])
+  expect saved_plan(tab).widths.size == 149
+
+  tab.reload()
+  expect first_trial(tab) == first
+
+  var rng = random.new(1)
+  for plan in [tangles.backward(tangle), tangles.shuffled(tangle, edit rng)] {
+    reload_on(tab, plan)
+    expect first_trial(tab) == first
+  }
 }
