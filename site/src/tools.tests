@@ -1,5 +1,7 @@
 import shading { vec2 }
 import ./looking { grid }
+import ./rules/surprise
+import ./rules/tangles
 
 fn traced(column: Int, row: Int, route: Str) -> Plan {
   var plan = Plan {}
@@ -47,4 +49,13 @@ test "rubbing to and fro changes each channel once" {
 test "the eraser takes the channel that it's on, and spares the next" {
   expect stroked(traced(0, 6, `---`), :erase, [grid(4.2, 6), grid(5.5, 6), grid(4.2, 6)])
     == traced(0, 6, `--`)
+}
+
+// On a peg, or outside a bend, two channels can be just as near.
+test "a stroke changes the same channels in any order of drawing" (seed: u32, tool: Tool) {
+  plan = surprise.plan(seed)
+  for link, _ in plan.widths {
+    tap = [place_of(link.first)]
+    expect stroked(plan, tool, tap) == stroked(tangles.backward(plan), tool, tap)
+  }
 }

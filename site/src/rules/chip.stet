@@ -105,6 +105,19 @@ pub fn Chip.new(plan: Plan) -> Chip {
   chip
 }
 
+// The order in which a plan's links were drawn or saved makes no difference to a new chip, or to
+// one that's edited. A tick goes by the chip and the feed alone, so it makes none to their runs.
+pub proof fn ignores_order_of_drawing(chip: Chip, one: Plan, other: Plan) {
+  require one == other
+  claim identical(Chip(one), Chip(other))
+  claim identical(edited(chip, one), edited(chip, other))
+}
+
+fn edited(take chip: Chip, plan: Plan) -> Chip {
+  chip.follow(plan)
+  chip
+}
+
 // The glazes all flow alike, so this is the chip that the same run would have made in the feed's.
 pub fn Chip.reglazed(self, feed: Feed) -> Chip {
   claim result.is_reglazed(self, feed)

@@ -4,6 +4,7 @@ import ./idle
 import ./lattice { Link }
 import ./layouts { Layout }
 import ./surprise
+import ./tangles
 
 fn plan_of(routes: [(Int, Int, Str)]) -> Plan {
   var plan = Plan {}
@@ -397,5 +398,34 @@ fn in_link_order(chip: Chip) -> Chip {
   Chip {
     ..chip,
     channels: chip.channels.sorted_by(channel => (channel.link().first, channel.link().second)),
+  }
+}
+
+// Draws the plan's new links one at a time, as a person would.
+fn Chip.draw_in_turn(edit self, before: Plan, after: Plan) {
+  var plan = copy before
+  for link, width in after.widths {
+    if plan.widths.has(link) { continue }
+    plan.widths[link] = width
+    @follow(plan)
+  }
+}
+
+test "the same changes at the same moments give the same run, in any order of drawing" (seed: u32) {
+  set_time_limit(5m)
+  var rng = random.new(seed)
+  var plan = littered(seed)
+  var one = Chip(plan), other = Chip(tangles.shuffled(plan, edit rng))
+  for _ in 0..4 {
+    before = copy plan
+    for _ in 0..30 { meddle(edit plan, edit rng) }
+    one.draw_in_turn(before, plan)
+    other.draw_in_turn(before, tangles.shuffled(plan, edit rng))
+
+    one.follow(plan)
+    other.follow(tangles.shuffled(plan, edit rng))
+    one.run(200, spacing: 12)
+    other.run(200, spacing: 12)
+    expect one.tile == other.tile and one.places() == other.places()
   }
 }
