@@ -101,8 +101,9 @@ fn nearest_of(pegs: [Peg], at: Vec2) -> Peg {
     else panic("there are always pegs to choose from")
 }
 
+// Of two that are just as near, it's the first in reading order.
 pub fn channel_near(at: Vec2, plan: Plan) -> Link? {
-  link = try plan.widths.keys().min_by(link => distance_to(link, at))
+  link = try plan.widths.keys().min_by(link => (distance_to(link, at), link.rank()))
   if distance_to(link, at) < channel_reach { link } else { none }
 }
 

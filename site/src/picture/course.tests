@@ -25,5 +25,6 @@ test "a course faces the way that its oil runs, and is as wide as its channel" {
     expect [0.1, 0.5, 0.9].all(along => course.spot(F32(along)).heading.dot(downstream) > 0.8)
   }
 
-  expect (courses(channels)[0].spot(0.5).radius - 0.112).abs() < 0.001
+  stem = channels.find_where(channel => channel.from == lattice.inlet) else panic("it was drawn")
+  expect (courses(channels)[stem].spot(0.5).radius - 0.112).abs() < 0.001
 }

@@ -3,7 +3,7 @@
 import json { Json }
 import ./channel { Channel, Drop, Glaze, Position, Rider, gap, top_pace }
 import ./fork
-import ./lattice { Outlet, Peg }
+import ./lattice { Link, Outlet, Peg }
 import ./motion
 import ./oil
 import ./order
@@ -37,9 +37,10 @@ pub type Chip {
     afloat(@channels, number) + @tile.copies(number)
       == (if 0 <= number < @released { 1 } else { 0 })
   }
-  // No two channels join the same pegs.
+  // No two channels join the same pegs. They're kept in reading order, however they were drawn,
+  // since their order settles which of two drops is passed on or printed first in a tick.
   claim every i, one in @channels {
-    every j, other in @channels { i == j or one.link() != other.link() }
+    every j, other in @channels { i >= j or one.link().rank() < other.link().rank() }
   }
   // The tile's clock keeps in step with the pump, and never goes back.
   claim @released * beat <= @now <= (@released + 1) * beat
@@ -111,6 +112,8 @@ pub proof fn ignores_order_of_drawing(chip: Chip, one: Plan, other: Plan) {
   require one == other
   claim identical(Chip(one), Chip(other))
   claim identical(edited(chip, one), edited(chip, other))
+
+  plan.has_one_reading_order(one.in_reading_order(), other.in_reading_order())
 }
 
 fn edited(take chip: Chip, plan: Plan) -> Chip {
@@ -154,16 +157,16 @@ pub fn Chip.extended(self, plan: Plan) -> Chip {
   claim result.is_held_up() == @is_held_up()
 
   var chip = self
-  chip.add_missing(plan)
+  chip.add_missing(plan.in_reading_order())
   chip
 }
 
 // Whether this is `other` but for some more channels, which have no drops and no flow.
 pub spec fn Chip.is_extension_of(self, other: Chip) -> Bool {
   identical(self, Chip { ..other, channels: @channels })
-    and @channels.starts_with(other.channels)
-    and every i in other.channels.size..@channels.size {
-      @channels[i].riders.is_empty() and @channels[i].flow == 0
+    and (every was in other.channels { @channels.has(was) })
+    and every channel in @channels {
+      other.channels.has(channel) or (channel.riders.is_empty() and channel.flow == 0)
     }
 }
 
@@ -346,8 +349,12 @@ pub fn Chip.follow(edit self, plan: Plan) {
   claim @matches(plan)
   claim @is_edit_of(old self, plan)
 
-  @resize_or_erase(plan)
-  @add_missing(plan)
+  ordered = plan.in_reading_order()
+  prove every link: Link { ordered.widths.has(link) == plan.widths.has(link) }
+  @resize_or_erase(ordered)
+  prove @is_edit_of(old self, plan)
+  @add_missing(ordered)
+  prove @is_edit_of(old self, plan)
   @settle_flows()
 }
 
@@ -393,15 +400,18 @@ fn Chip.blot(edit self, index: Size) {
 }
 
 fn Chip.add_missing(edit self, plan: Plan) {
+  proved require plan.is_in_reading_order()
   proved require every channel in @channels { plan.widths.get(channel.link()) == channel.width }
-  claim identical(self, Chip { ..old self, channels: @channels })
-  claim @channels.starts_with(old @channels) and @matches(plan)
+  claim @is_extension_of(old self) and @matches(plan)
 
-  present = Set.of(@channels.map(channel => channel.link()))
-  for link, width in plan.widths {
-    invariant @channels.starts_with(old @channels)
-    invariant every i in old @channels.size..@channels.size { not _rest.has(@channels[i].link()) }
+  links = plan.widths.keys()
+  for index, link in links {
+    invariant index <= @channels.size and every i in 0..index { @channels[i].link() == links[i] }
+    invariant every channel in @channels { plan.widths.get(channel.link()) == channel.width }
+    invariant @is_extension_of(old self)
 
-    if not present.has(link) { @channels.push(Channel(link, width)) }
+    if @channels.get(index)?.link() != link {
+      @channels.insert(index, Channel(link, plan.widths[link]))
+    }
   }
 }

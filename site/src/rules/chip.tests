@@ -1,7 +1,6 @@
 import random
 import ./channel { gap, length }
 import ./idle
-import ./lattice { Link }
 import ./layouts { Layout }
 import ./surprise
 import ./tangles
@@ -391,14 +390,7 @@ test "a chip that's given its idle links late is just the one that ran with them
     whole.tick(feed)
   }
 
-  expect in_link_order(bare.extended(plan)) == in_link_order(whole)
-}
-
-fn in_link_order(chip: Chip) -> Chip {
-  Chip {
-    ..chip,
-    channels: chip.channels.sorted_by(channel => (channel.link().first, channel.link().second)),
-  }
+  expect bare.extended(plan) == whole
 }
 
 // Draws the plan's new links one at a time, as a person would.

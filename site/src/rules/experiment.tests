@@ -172,13 +172,6 @@ fn working_in(plan: Plan) -> Plan {
   Plan { widths: plan.widths.filter((link, _) => link != spur and plan.widths.has(stem)) }
 }
 
-// The same plan, with its links in the order of a chip's, so that `==` can compare their chips.
-fn in_order_of(chip: Chip, plan: Plan) -> Plan {
-  order = chip.channels.map(channel => channel.link())
-  links = plan.widths.keys().sorted_by(link => order.find(link) else panic("a link is missing"))
-  Plan { widths: Map.of(links, link => (link, plan.widths[link])) }
-}
-
 fn Model.go_to(edit self, point: Int) {
   if not 0 <= point < @points.size { return }
   is_stroke = @points[point].plate == @points[@at].plate
@@ -251,7 +244,7 @@ test "however steps are mixed, each chip is just what it would be on its own" (m
       :choose_entry(spacing) => if model.surveyed.has(spacing) {
         experiment.choose(spacing, usual)
         plan = copy model.points[model.at].plan
-        model.plates.push(Plate { chip: Chip(in_order_of(experiment.chip, plan)), spacing })
+        model.plates.push(Plate { chip: Chip(plan), spacing })
         model.add(Point { plate: model.plates.size - 1, plan })
         model.run(700 * spacing)
       }

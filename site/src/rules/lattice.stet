@@ -41,6 +41,9 @@ pub fn neighbors(peg: Peg) -> List<Peg> {
 pub data Link { first: Peg, second: Peg } where first < second
 pub Link is Json
 
+// Links are ranked in reading order, which is the same however they were drawn.
+pub fn Link.rank(self) -> Int { @first * peg_count + @second }
+
 pub fn link_between(a: Peg, b: Peg) -> Link? {
   if a == b or not are_neighbors(a, b) { return none }
   Link { first: min(a, b), second: max(a, b) }

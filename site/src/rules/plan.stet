@@ -5,6 +5,26 @@ import ./lattice { Link, Peg }
 
 pub data Plan { widths: Map<Link, Width> = Map() }
 
+// The same plan, with no trace of the order in which its links were drawn.
+pub fn Plan.in_reading_order(self) -> Plan {
+  claim result == self and result.is_in_reading_order()
+
+  links = @widths.keys().sorted_by(link => link.rank())
+  Plan { widths: Map.of(links, link => (link, @widths[link])) }
+}
+
+pub spec fn Plan.is_in_reading_order(self) -> Bool {
+  @widths.keys().strictly_sorted((one, other) => one.rank() < other.rank())
+}
+
+pub proof fn has_one_reading_order(one: Plan, other: Plan) {
+  require one == other, one.is_in_reading_order(), other.is_in_reading_order()
+  claim identical(one, other)
+
+  same_members_sorted(one.widths.keys(), other.widths.keys(), (a, b) => a.rank() < b.rank())
+  maps_go_by_entries()
+}
+
 // Adds a channel, unless there's one there already.
 pub fn Plan.draw(edit self, link: Link) {
   if not @widths.has(link) { @widths[link] = :plain }
