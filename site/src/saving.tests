@@ -1,4 +1,4 @@
-import test_tabs { BrowserTab, css, open_blank_tab, open_tab, wait }
+import test_tabs { BoundingBox, BrowserTab, css, open_blank_tab, open_tab, role, wait }
 import ./looking {
   dials, erase_inlet_link, grid, layout_shown, open_page, point_at, stroke, tally, verdict,
 }
@@ -165,4 +165,69 @@ test "the page works while the browser stores nothing, and saves again once it c
   tab.click("Wander")
   tab.reload()
   expect layout_shown(tab) == ["Line"]
+}
+
+const refusal = "Not saved: the browser refused"
+
+test "a stroke that isn't saved says so, until a later change is" {
+  set_time_limit(5m)
+  tab = open_tab("/")
+  tab.click("Loop")
+  tab.set_storage_full(true)
+  plate = tab.bounding_box(css("canvas"))
+  point_at(tab, grid(0, 0))
+  tab.pointer_down()
+  point_at(tab, grid(6, 0))
+  expect not tab.is_visible(refusal)
+
+  tab.pointer_up()
+  expect tab.is_visible(refusal) and tab.texts(role(:alert)).has(refusal)
+  expect tab.bounding_box(css("canvas")) == plate and saved(tab)?.widths.size == 30
+
+  tab.set_storage_full(false)
+  wait(1m)
+  expect tab.is_visible(refusal) and saved(tab)?.widths.size == 30
+
+  tab.type("Glazes", "4")
+  expect not tab.is_visible(refusal)
+
+  tab.reload()
+  expect saved(tab)?.widths.size == 33 and layout_shown(tab).is_empty() and dials(tab)[1] == "4"
+}
+
+test "Wander brings no notice, and at any width a refusal can be read along with the pump's" {
+  set_time_limit(10m)
+  tab = open_page(width: 640, height: 480)
+  tab.set_storage_full(true)
+  tab.set_frame_rate(20)
+  tab.set_gpu_drawing(false)
+  tab.click("20×")
+  wait(3500ms)
+  expect dials(tab)[0] != "0.70 s" and not tab.is_visible(refusal)
+
+  tab.click("Loop")
+  expect tab.is_visible(refusal)
+
+  tab.type("Spacing", "12")
+  wait(1s)
+  tab.click("Pause")
+  expect tab.is_visible(refusal) and tab.is_visible("Pump held up by the queue")
+
+  var canvases = List<(Int, BoundingBox)>()
+  for width in [320, 360, 700, 701, 940, 941, 1280] {
+    tab.resize(width, 800)
+    box = tab.bounding_box(css(".unsaved"))
+    expect box.x >= 0.0 and box.x + box.width <= F64(width) and box.width > 160.0
+    expect tab.bounding_boxes(css("canvas, .hint, .reading *:not(.unsaved), button"))
+      .all(other => not other.overlaps(box))
+    canvases.push((width, tab.bounding_box(css("canvas"))))
+  }
+
+  tab.set_storage_full(false)
+  tab.click("Wander")
+  expect not tab.is_visible(refusal)
+  for (width, canvas) in canvases {
+    tab.resize(width, 800)
+    expect tab.bounding_box(css("canvas")) == canvas
+  }
 }
