@@ -1,6 +1,7 @@
 import test_tabs { BoundingBox, BrowserTab, css, open_blank_tab, open_tab, role, wait }
 import ./looking {
-  dials, erase_inlet_link, grid, layout_shown, open_page, point_at, stroke, tally, verdict,
+  dials, entry, erase_inlet_link, grid, layout_shown, open_page, point_at, stroke, tally, verdict,
+  wait_for_trials,
 }
 import ./rules/layouts { Layout }
 
@@ -229,5 +230,46 @@ test "Wander brings no notice, and at any width a refusal can be read along with
   for (width, canvas) in canvases {
     tab.resize(width, 800)
     expect tab.bounding_box(css("canvas")) == canvas
+  }
+}
+
+// The arrow keys' cursor has to be at the inlet, and it's left there.
+fn take_step(tab: BrowserTab, step: Str) {
+  match step {
+    "Spacing" | "Row" => tab.type(step, if tab.value(step) == "12" { "13" } else { "12" })
+    "Glazes" => tab.type(step, if tab.value(step) == "1" { "2" } else { "1" })
+    "stroke" => press_keys(tab, "p shift+right left")
+    "empty stroke" => press_keys(tab, "d shift+right left")
+    "entry" => {
+      for button in ["Survey", entry(30), "Survey"] { tab.click(button) }
+    }
+    "wait" => wait(10s)
+    button => tab.click(button)
+  }
+}
+
+test "after any step, the notice shows just if the latest attempt to save was refused" {
+  set_time_limit(10m)
+  tab = open_tab("/")
+  for button in ["Line", "Survey"] { tab.click(button) }
+  wait_for_trials(1)
+  tab.click("Survey")
+
+  // Over the two runs, each change is both one that's refused and one that succeeds.
+  var is_full = each(true, false)
+  for change in [
+    "entry", "Spacing", "Glazes", "Wander", "stroke", "Undo", "Redo", "Surprise", "Line",
+  ] {
+    (before, showed) = (tab.stored(:local, key), tab.is_visible(refusal))
+    tab.set_storage_full(is_full)
+    for other in ["Fit", "Row", "Pause", "empty stroke", "wait"] {
+      take_step(tab, other)
+      expect tab.is_visible(refusal) == showed and tab.stored(:local, key) == before
+    }
+
+    take_step(tab, change)
+    expect tab.is_visible(refusal) == is_full
+    expect not is_full or tab.stored(:local, key) == before
+    is_full = not is_full
   }
 }
