@@ -44,7 +44,7 @@ canvas:not(:focus-visible) + .keys { display: none; }
 .latest { position: absolute; right: 1.5rem; bottom: 0; }
 
 /* Their height mustn't depend on their words, or the plate would move in the middle of a stroke. */
-.captions { align-items: baseline; flex-wrap: nowrap; white-space: nowrap; }
+.captions { position: relative; align-items: baseline; flex-wrap: nowrap; white-space: nowrap; }
 .hint { max-width: 100%; overflow: hidden; text-overflow: ellipsis; }
 
 .reading { display: flex; align-items: baseline; gap: 0 1rem; font-variant-numeric: tabular-nums; }
@@ -52,7 +52,11 @@ canvas:not(:focus-visible) + .keys { display: none; }
 
 /* The notice stands over the rhythm's name, in a margin that's always there. */
 .captions .reading { position: relative; margin-top: 1rem; }
-.notice { position: absolute; bottom: 100%; font-size: 0.9rem; font-style: normal; line-height: 1rem; color: #ff9d85; white-space: nowrap; pointer-events: none; }
+.notice, .captions .unsaved { position: absolute; font-size: 0.9rem; font-style: normal; line-height: 1rem; color: #ff9d85; white-space: nowrap; pointer-events: none; }
+.notice { bottom: 100%; }
+
+/* A refused save's notice has a corner of the captions that's always free. */
+.unsaved { top: 0; left: 1.5rem; }
 
 .tools { display: flex; align-items: center; gap: 0.25rem; }
 
@@ -152,6 +156,7 @@ dl.shortcuts { display: block; columns: 2; column-gap: 2rem; }
 
 @media (max-width: 940px) {
   .captions { flex-direction: column; align-items: flex-start; }
+  .unsaved { left: auto; right: 1.5rem; }
 }
 
 @media (max-width: 700px) {
@@ -160,7 +165,8 @@ dl.shortcuts { display: block; columns: 2; column-gap: 2rem; }
   .segmented button { flex: none; padding-inline: 0.4rem; font-size: 0.85rem; }
   h1 { font-size: 1.25rem; }
   hgroup p { display: none; }
-  .captions { flex-direction: column-reverse; align-items: center; gap: 0; }
+  .captions { flex-direction: column-reverse; align-items: center; gap: 0; padding-top: 1rem; }
+  .unsaved { right: auto; }
   .captions { font-size: min(0.85rem, 3.4vw); }
   .reading { flex-direction: column; align-items: center; }
   .tools { flex-wrap: wrap; justify-content: center; column-gap: 0; }

@@ -12,6 +12,7 @@ import ./picture/scene { Scene }
 import ./rules/chip { Chip }
 import ./rules/experiment { Experiment }
 import ./rules/survey { Trial }
+import ./saving
 import ./studio
 import ./surveyor
 
@@ -23,6 +24,9 @@ claim never uses Experiment.choose except [chart.Entries]
 
 // Only the page's handlers save, so a tab that's left running can't overwrite another's work.
 claim never uses Storage.set except [Page]
+
+// Every save goes by way of the one function that notes a refusal.
+claim never uses Storage.set except [saving.save]
 
 var screen: HTMLCanvasElement? = none
 var has_gpu: Bool? = none
@@ -97,6 +101,7 @@ view Page() {
     <div class="captions">
       <p class="hint">{hand.tool.hint}</p>
       <controls.Reading/>
+      if saving.is_refused { <p class="unsaved" role="alert">"Not saved: the browser refused"</p> }
     </div>
     if surveyor.is_open { <chart.Chart/> }
     <footer>
