@@ -1,5 +1,5 @@
 """Opens the built page in Chromium, for the scripts beside this file."""
-import contextlib, functools, http.server, json, os, shutil, subprocess, sys, tempfile, threading
+import contextlib, functools, http.server, json, os, shutil, subprocess, sys, tempfile, threading, time
 
 chromium = os.environ.get("CHROME_PATH") or shutil.which("chromium")
 
@@ -34,7 +34,39 @@ class Tab:
                 return message["result"]
 
     def run(self, script):
-        return self.call("Runtime.evaluate", expression=script)["result"].get("value")
+        reply = self.call("Runtime.evaluate", expression=script, awaitPromise=True, returnByValue=True)
+        assert "exceptionDetails" not in reply, reply
+        return reply["result"].get("value")
+
+    def wait_until(self, condition):
+        deadline = time.time() + 600
+        while not self.run(f"Boolean({condition})"):
+            assert time.time() < deadline, f"it never came true that {condition}"
+            time.sleep(0.05)
+
+    def settle(self):
+        self.run("new Promise(done => requestAnimationFrame(() => setTimeout(done)))")
+
+    def open(self):
+        """With no GPU, the chip stands still."""
+        self.call("Emulation.setDeviceMetricsOverride", width=1280, height=800, deviceScaleFactor=1, mobile=False)
+        self.call("Page.navigate", url=self.address)
+        self.wait_until("document.querySelector('canvas')")
+
+    def texts(self, selector):
+        return self.run(f"[...document.querySelectorAll('{selector}')].map(found => found.textContent)")
+
+    def button(self, label):
+        """A script that finds it."""
+        return f"[...document.querySelectorAll('button')].find(b => (b.ariaLabel ?? b.textContent) == '{label}')"
+
+    def click(self, *labels):
+        for label in labels:
+            self.run(f"{self.button(label)}.click()")
+            self.settle()
+
+    def saved_links(self):
+        return self.run("JSON.parse(localStorage.drawing).widths")
 
 
 @contextlib.contextmanager
