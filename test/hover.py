@@ -1,6 +1,6 @@
 #!/usr/bin/env python3
 """Checks that a stroke ends when the page misses its release, which a page test can't bring about."""
-import json
+import json, random
 from devtools import blank_tab
 
 # While `deaf` is set, no release reaches the page.
@@ -27,7 +27,7 @@ class Pointer:
 
     def move(self, *places):
         for self.at in places:
-            self.send("mouseMoved", "left" if self.buttons else "none")
+            self.send("mouseMoved", ["none", "left", "right"][self.buttons])
 
     def press(self, place):
         self.at, self.buttons = place, 1
@@ -83,9 +83,78 @@ def drawing_ends(tab, pointer):
     assert tab.saved_links() == drawn
 
 
+def outcome(tab):
+    """What's saved and counted, and then what one Undo leaves. It ends on Loop."""
+    found = [tab.run("localStorage.drawing"), tally(tab), tab.texts(".latest")]
+    tab.run("localStorage.clear()")
+    tab.click("Undo")
+    found.append(tab.run("localStorage.drawing"))
+    tab.click("Line", "Loop")
+    return found
+
+
+def any_stroke_ends(tab, pointer, rng, sequel):
+    """Whatever the pointer does next, all is as if the stroke had been cut short by a change of tool."""
+    tool, other = rng.sample(["Draw", "Pinch", "Widen", "Erase"], 2)
+    on_loop = [(1, 6), (3, 6), (6.5, 3.5), (10, 1), (14, 1), (12, 9), (16, 9), (23, 6)]
+    on_tile = [(36, 2), (36, 5), (36, 8)]
+    path = [rng.choice(on_loop + on_tile)] + rng.sample(on_loop + on_tile, rng.randrange(3))
+    later = rng.sample(on_loop + on_tile, 2)
+
+    outcomes = []
+    for is_cut_short in [True, False]:
+        tab.click(tool)
+        tab.run("localStorage.clear()")
+        pointer.press(path[0])
+        pointer.move(*path[1:])
+        if is_cut_short:
+            tab.click(other, tool)
+
+        if sequel == "hover":
+            pointer.release(is_heard=False)
+            pointer.move(*later)
+        elif sequel == "hover elsewhere":
+            # The button came up in another window, and the pointer comes back below the canvas.
+            pointer.buttons = 0
+            pointer.move((22, 13.9))
+        else:
+            pointer.release(is_heard=False)
+            pointer.press(later[0])
+            pointer.move(later[1])
+            pointer.release()
+
+        outcomes.append(outcome(tab))
+
+    assert outcomes[0] == outcomes[1], (pointer.kind, tool, path, sequel, later)
+
+
+def others_go_on(tab):
+    """A stroke isn't ended by another pointer's hover, or while another button is still held."""
+    mouse, pen = Pointer(tab, "mouse"), Pointer(tab, "pen")
+    tab.click("Loop", "Draw")
+    pen.press((0, 0))
+    mouse.move((10, 6))
+    pen.move((4, 0))
+    pen.release()
+    assert len(tab.saved_links()) == 32
+
+    mouse.press((0, 12))
+    mouse.buttons = 2
+    mouse.move((4, 12))
+    mouse.release()
+    assert len(tab.saved_links()) == 34
+
+
 with blank_tab() as tab:
     tab.open()
     tab.run(muffle)
-    for kind in ["mouse", "pen"]:
-        erasing_ends(tab, Pointer(tab, kind))
-        drawing_ends(tab, Pointer(tab, kind))
+    rng = random.Random(1)
+    for pointer in [Pointer(tab, "mouse"), Pointer(tab, "pen")]:
+        tab.click("Line", "Loop")
+        for sequel in ["hover", "hover elsewhere", "press again"] * 3:
+            any_stroke_ends(tab, pointer, rng, sequel)
+
+        erasing_ends(tab, pointer)
+        drawing_ends(tab, pointer)
+
+    others_go_on(tab)
