@@ -83,13 +83,23 @@ def drawing_ends(tab, pointer):
     assert tab.saved_links() == drawn
 
 
+def dragging_the_tile_ends(tab, pointer):
+    pointer.press((36, 2))
+    pointer.move((36, 4))
+    pointer.release(is_heard=False)
+    pointer.move((36, 0))
+    tab.click("Back to the latest rows")
+    pointer.move((36, 8))
+    assert tab.texts(".latest") == []
+
+
 def outcome(tab):
     """What's saved and counted, and then what one Undo leaves. It ends on Loop."""
     found = [tab.run("localStorage.drawing"), tally(tab), tab.texts(".latest")]
     tab.run("localStorage.clear()")
     tab.click("Undo")
     found.append(tab.run("localStorage.drawing"))
-    tab.click("Line", "Loop")
+    tab.click("Loop")
     return found
 
 
@@ -150,11 +160,12 @@ with blank_tab() as tab:
     tab.run(muffle)
     rng = random.Random(1)
     for pointer in [Pointer(tab, "mouse"), Pointer(tab, "pen")]:
-        tab.click("Line", "Loop")
+        tab.click("Loop")
         for sequel in ["hover", "hover elsewhere", "press again"] * 3:
             any_stroke_ends(tab, pointer, rng, sequel)
 
         erasing_ends(tab, pointer)
         drawing_ends(tab, pointer)
+        dragging_the_tile_ends(tab, pointer)
 
     others_go_on(tab)

@@ -63,7 +63,7 @@ task play {
 }
 
 view Page() {
-  <main class="dark" on.keydown={help.hear(event)}>
+  <main class="dark" on.keydown={help.hear(event)} on.pointermove={hand.let_go_if_released(event)}>
     <header>
       <hgroup>
         <h1>"Drops That Block the Way"</h1>
@@ -82,7 +82,7 @@ view Page() {
         on.pointerup={hand.lift(event)}
         on.pointercancel={hand.let_go()}
         on.wheel={hand.turn_wheel(event)}
-        on.pointerleave={hand.leave()}
+        on.pointerleave={hand.leave(event)}
         on.keydown={hand.hear(event)}
         on.blur={hand.stop_walking()}
       ></canvas>
@@ -101,7 +101,9 @@ view Page() {
     <div class="captions">
       <p class="hint">{hand.tool.hint}</p>
       <controls.Reading/>
-      if saving.is_refused { <p class="unsaved" role="alert">"Not saved: the browser refused"</p> }
+      if saving.is_refused {
+        <p class="unsaved" role="alert">"Not saved: the browser refused"</p>
+      }
     </div>
     if surveyor.is_open { <chart.Chart/> }
     <footer>

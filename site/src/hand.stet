@@ -1,4 +1,5 @@
 // The person's hand: the tool that it holds, where it is, and the stroke that it's making.
+import browser
 import shading { Vec2, vec2 }
 import ./arrows { Walker }
 import ./picture/cursor { Cursor }
@@ -44,7 +45,20 @@ fn is_over_tile(event: PointerEvent) -> Bool {
   stage_of(event).tile.distance(place_under(event)) < 0
 }
 
+// The page can miss the release of a mouse or a pen, as when another window takes it.
+fn is_from_pressed_mouse_or_pen(event: PointerEvent) -> Bool {
+  @pressed_by == event.id and not event.touch
+}
+
+// This goes by the buttons, since a pen or a trackpad can be down with no pressure.
+pub fn let_go_if_released(event: PointerEvent) {
+  if not is_from_pressed_mouse_or_pen(event) { return }
+  if browser.event_of(event.handle)?.as<MouseEvent>()?.buttons == 0 { let_go() }
+}
+
 pub fn press(event: PointerEvent) {
+  // It can only press again once it has been released.
+  if is_from_pressed_mouse_or_pen(event) { let_go() }
   if @pressed_by is not none or event.button != 0 { return }
   place = place_under(event)
   (@pressed_by, @at, @holds_tile) = (event.id, place, is_over_tile(event))
@@ -56,6 +70,7 @@ pub fn press(event: PointerEvent) {
 }
 
 pub fn move(event: PointerEvent) {
+  let_go_if_released(event)
   if @pressed_by is some(id) and id != event.id { return }
   place = place_under(event)
   if @holds_tile and @at is some(last) { studio.scroll_back(F64((place.y - last.y) / row_height)) }
@@ -123,7 +138,10 @@ fn rows_turned_back(event: PointerEvent) -> F64? {
   -event.dy * F64(stage_of(event).pixel_size / row_height)
 }
 
-pub fn leave() { @at = none }
+pub fn leave(event: PointerEvent) {
+  let_go_if_released(event)
+  @at = none
+}
 
 // With Shift, an arrow uses the tool on the link that it crosses.
 pub fn hear(key: KeyEvent) {
