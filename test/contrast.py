@@ -13,7 +13,28 @@ async png => {
 """
 
 # A sign has to be known by its shape, and not by the number in it.
-hide_numbers = "for (const sign of document.querySelectorAll('.sign .short, .sign .long')) sign.textContent = ''"
+hide_numbers = "for (const sign of document.querySelectorAll('.entry .short, .entry .long')) sign.textContent = '\u00a0'"
+
+# This gives the first entries each kind of sign, held up or not, at the dial or not, and names them.
+show_every_sign = """
+{
+  const entries = [...document.querySelectorAll(".entry")], names = []
+  const kinds = [["short"], ["long", "stem"], ["disorder"], ["too-few"], ["unfinished"]]
+  for (const parts of kinds) for (const is_held of [false, true]) for (const is_dial of [false, true]) {
+    if (is_held && parts[0] == "unfinished") continue
+    const entry = entries[names.length], sign = entry.querySelector(".sign")
+    entry.classList.add("shown")
+    entry.ariaCurrent = is_dial
+    entry.ariaDisabled = parts[0] == "unfinished"
+    entry.querySelector("small").textContent = ""
+    sign.classList.toggle("held", is_held)
+    sign.replaceChildren(...parts.map(className =>
+      Object.assign(document.createElement("i"), { className, textContent: { "too-few": "?", short: "\u00a0", long: "\u00a0" }[className] })))
+    names.push(parts[0] + (is_held ? ", held up" : "") + (is_dial ? ", at the dial" : ""))
+  }
+  names
+}
+"""
 
 
 def set_theme(tab, theme):
@@ -79,3 +100,10 @@ with blank_tab() as tab:
 
     survey(tab, "Line", 1)
     assert tab.texts("#entry-30 .short") == ["1"]
+
+    names = tab.run(show_every_sign)
+    for theme, width in itertools.product(["dark", "light"], [1280, 360]):
+        tab.call("Emulation.setDeviceMetricsOverride", width=width, height=800, deviceScaleFactor=1, mobile=False)
+        set_theme(tab, theme)
+        expect_distinct(zip(names, shapes(tab, ".shown")), 10)
+        expect_readable(tab, "footer button:enabled, header [aria-pressed=true]")
