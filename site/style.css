@@ -67,7 +67,11 @@ canvas:not(:focus-visible) + .keys { display: none; }
 .dials output { color: var(--muted-foreground); font-variant-numeric: tabular-nums; }
 .dials input { width: 100%; min-width: 0; margin: 0; }
 
-button[aria-pressed="true"], button[aria-expanded="true"] { color: #f0c36d; }
+/* A contrast theme has its own colors for a chosen button. */
+@media not (forced-colors: active) {
+  button[aria-pressed="true"], button[aria-expanded="true"] { color: #f0c36d; }
+}
+
 #survey-button { margin-right: 0.6rem; }
 #survey-button[aria-expanded="true"] { background: var(--muted); }
 
@@ -135,6 +139,25 @@ div.slab { grid-template: repeat(var(--down), minmax(0, 1fr)) / repeat(var(--acr
 .legend .sign { min-width: 12px; height: 15px; }
 .legend .sign:not(.held) { border: 0; }
 .legend .short, .legend .long { width: 11px; height: 11px; }
+
+/* A contrast theme would take the signs' backgrounds away, so they're painted in its own colors.
+   Only the dial's entry has a solid frame. */
+@media (forced-colors: active) {
+  .entry, .sign { forced-color-adjust: none; }
+  .entry, .entry:hover { border: 0; background: none; }
+  .entry:hover { outline: 1px dotted CanvasText; }
+  .entry:focus-visible { outline: 2px dashed CanvasText; }
+  .entry small { color: CanvasText; }
+  .entry[aria-current="true"] .sign { background-color: transparent; outline: 3px solid Highlight; }
+
+  .sign { border-color: CanvasText; }
+  .sign i[class] { color: Canvas; background: CanvasText; }
+  .sign i.too-few { color: CanvasText; background: Canvas; }
+  .sign.held { background: repeating-linear-gradient(135deg, color-mix(in srgb, CanvasText 50%, Canvas) 0 1.5px, transparent 1.5px 5px); border-color: CanvasText; }
+
+  /* With no color of its own, a thin zigzag would be lost in the hatching. */
+  .held .disorder { clip-path: polygon(0 0, 50% 0, 100% 16%, 50% 33%, 100% 50%, 50% 66%, 100% 83%, 50% 100%, 0 100%, 50% 83%, 0 66%, 50% 50%, 0 33%, 50% 16%); }
+}
 
 dialog h2:focus { outline: none; }
 dialog p { color: var(--foreground); }

@@ -15,10 +15,10 @@ async png => {
 # A sign has to be known by its shape, and not by the number in it.
 hide_numbers = "for (const sign of document.querySelectorAll('.entry .short, .entry .long')) sign.textContent = '\u00a0'"
 
-# This gives the first entries each kind of sign, held up or not, at the dial or not, and names them.
+# This gives the last entries each kind of sign, held up or not, at the dial or not, and names them.
 show_every_sign = """
 {
-  const entries = [...document.querySelectorAll(".entry")], names = []
+  const entries = [...document.querySelectorAll(".entry")].slice(-18), names = []
   const kinds = [["short"], ["long", "stem"], ["disorder"], ["too-few"], ["unfinished"]]
   for (const parts of kinds) for (const is_held of [false, true]) for (const is_dial of [false, true]) {
     if (is_held && parts[0] == "unfinished") continue
@@ -67,9 +67,14 @@ def shapes(tab, selector):
     return [stands_out(luminances(tab, box["x"] - 1, box["y"] - 1, width, height), ground, 3) for box in found]
 
 
-def expect_distinct(named_shapes, pixels):
+def beyond(shape, other):
+    """The pixels of one shape that the other lacks, even if it's been laid out a pixel to the side."""
+    return shape - {at + shift for at in other for shift in [-1, 0, 1]}
+
+
+def expect_distinct(named_shapes):
     for (name, shape), (other_name, other) in itertools.combinations([("nothing", set()), *named_shapes], 2):
-        assert len(shape ^ other) >= pixels, f"{name} looks like {other_name}"
+        assert len(beyond(shape, other) | beyond(other, shape)) >= 8, f"{name} looks like {other_name}"
 
 
 def expect_readable(tab, selector):
@@ -94,8 +99,8 @@ with blank_tab() as tab:
     for theme in ["dark", "light"]:
         set_theme(tab, theme)
         names = ["0.20 s", "0.40 s", "0.42 s", "0.43 s", "1.00 s"]
-        expect_distinct(zip(names, shapes(tab, "#entry-12, #entry-24, #entry-25, #entry-26, #entry-60")), 10)
-        expect_distinct(zip(tab.texts(".legend li"), shapes(tab, ".legend .sign")), 10)
+        expect_distinct(zip(names, shapes(tab, "#entry-12, #entry-24, #entry-25, #entry-26, #entry-60")))
+        expect_distinct(zip(tab.texts(".legend li"), shapes(tab, ".legend .sign")))
         expect_readable(tab, "[aria-pressed=true]")
 
     survey(tab, "Line", 1)
@@ -105,5 +110,5 @@ with blank_tab() as tab:
     for theme, width in itertools.product(["dark", "light"], [1280, 360]):
         tab.call("Emulation.setDeviceMetricsOverride", width=width, height=800, deviceScaleFactor=1, mobile=False)
         set_theme(tab, theme)
-        expect_distinct(zip(names, shapes(tab, ".shown")), 10)
+        expect_distinct(zip(names, shapes(tab, ".shown")))
         expect_readable(tab, "footer button:enabled, header [aria-pressed=true]")
