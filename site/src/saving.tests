@@ -67,6 +67,40 @@ test "the pump's notice counts the run that a chip had before the page opened" {
   expect tab.is_visible("Pump held up by the queue")
 }
 
+test "an idle link at an unused outlet doesn't change what a reload opens on" {
+  set_time_limit(5m)
+  tab = open_tab("/")
+  tab.click("Loop")
+  tab.type("Spacing", "12")
+  for row in [F32(2), 10] {
+    stroke(tab, [grid(26, row), grid(24, row)])
+    tab.reload()
+    expect verdict(tab) == ["Repeats every 55 drops"] and dials(tab)[2] == "55 drops"
+    expect tally(tab) == "511 released = 62 in channels + 449 printed"
+  }
+
+  tab.type("Spacing", "26")
+  tab.reload()
+  expect verdict(tab) == ["Repeats every 19 drops"] and saved(tab)?.widths.size == 32
+  expect tally(tab) == "700 released = 24 in channels + 676 printed"
+}
+
+test "the head start counts an outlet that's been joined up, and not one that's been cut off" {
+  set_time_limit(5m)
+  tab = open_tab("/")
+  for button in ["Delta", "Erase"] { tab.click(button) }
+  stroke(tab, [grid(21, 2)])
+  tab.reload()
+  expect verdict(tab) == ["No repeat in sight"]
+  expect tally(tab) == "400 released = 22 in channels + 378 printed"
+
+  tab.click("Loop")
+  stroke(tab, [grid(22, 6), grid(26, 2)])
+  tab.reload()
+  expect verdict(tab) == ["Repeats every 19 drops"]
+  expect tally(tab) == "400 released = 25 in channels + 375 printed"
+}
+
 fn settings(tab: BrowserTab) -> List<Text> {
   layout_shown(tab) + dials(tab)[..2] + tab.texts(css(".dials [aria-pressed=true]"))
 }
