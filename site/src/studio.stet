@@ -3,8 +3,7 @@ import ./chimes
 import ./picture/sheet
 import ./rules/chip { Chip, Feed, GlazeCount, Spacing }
 import ./rules/drawing { Drawing }
-import ./rules/experiment { Experiment, Showing }
-import ./rules/lattice { Outlet }
+import ./rules/experiment { Experiment, Showing, head_start }
 import ./rules/layouts { Layout }
 import ./rules/plan { Plan }
 import ./rules/rhythm { Rhythm }
@@ -54,18 +53,7 @@ pub var rows_back = 0.0
 var unspent = 0.5
 
 pub fn opening(drawn: Drawing = usual_drawing) -> Experiment {
-  var first = Experiment(Plan { widths: drawn.widths }, drawn.feed)
-  first.run(head_start(first.plan) * first.feed.spacing)
-  first
-}
-
-// A layout has already run for this many beats when it appears, which is enough to fill most of the
-// tile. The fewer outlets share the tile, the more rows each has to fill.
-fn head_start(plan: Plan) -> Int {
-  outlets = Outlet.all.count(
-    outlet => plan.widths.any((link, _) => link.first == outlet.peg or link.second == outlet.peg)
-  )
-  100 + 600 / max(outlets, 1)
+  Experiment.open(Plan { widths: drawn.widths }, drawn.feed)
 }
 
 // Returns how many ticks were run.

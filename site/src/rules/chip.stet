@@ -165,9 +165,20 @@ pub fn Chip.extended(self, plan: Plan) -> Chip {
 pub spec fn Chip.is_extension_of(self, other: Chip) -> Bool {
   identical(self, Chip { ..other, channels: @channels })
     and (every was in other.channels { @channels.has(was) })
-    and every channel in @channels {
-      other.channels.has(channel) or (channel.riders.is_empty() and channel.flow == 0)
-    }
+    and other.has_busy_channels_of(self)
+}
+
+// Whether two chips are the same but for channels that have no drops and no flow.
+pub spec fn Chip.differs_only_in_empty_channels(self, other: Chip) -> Bool {
+  identical(self, Chip { ..other, channels: @channels })
+    and @has_busy_channels_of(other)
+    and other.has_busy_channels_of(self)
+}
+
+spec fn Chip.has_busy_channels_of(self, other: Chip) -> Bool {
+  every channel in other.channels {
+    @channels.has(channel) or (channel.riders.is_empty() and channel.flow == 0)
+  }
 }
 
 // Whether the oil has a way from the inlet to an outlet. The pump waits while it hasn't.

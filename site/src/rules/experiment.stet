@@ -1,7 +1,7 @@
 // A chip as a person works on it: its plan, its feed, the plan's survey, and the steps to undo.
 import ./chip { Chip, Feed, GlazeCount, Spacing }
 import ./idle
-import ./lattice { Link }
+import ./lattice { Link, Outlet }
 import ./plan { Plan }
 import ./rhythm { Rhythm }
 import ./survey { Survey, Trial }
@@ -126,6 +126,35 @@ spec fn Experiment.has_crossed(self, was: Experiment, index: Int) -> Bool {
 
 pub fn Experiment.new(plan: Plan, feed: Feed) -> Experiment {
   Experiment { plan, chip: Chip(plan), feed, survey: Survey(plan) }
+}
+
+// A chip has already run for this many beats when it appears, which is enough to fill most of the
+// tile. The fewer outlets share the tile, the more rows each has to fill.
+pub fn head_start(plan: Plan) -> Int {
+  outlets = Outlet.all.count(
+    outlet => plan.widths.any((link, _) => link.first == outlet.peg or link.second == outlet.peg)
+  )
+  100 + 600 / max(outlets, 1)
+}
+
+// What the page opens on.
+pub fn Experiment.open(plan: Plan, feed: Feed) -> Experiment {
+  claim identical(result.plan, plan) and result.feed == feed
+
+  var opened = Experiment(plan, feed)
+  opened.run(head_start(plan) * feed.spacing)
+  opened
+}
+
+// Drawings with the same working links, in any order, open on the same drops, tile, pump and
+// rhythm.
+pub proof fn opens_alike(one: Plan, other: Plan, feed: Feed) {
+  require idle.working_part(one) == idle.working_part(other)
+
+  spec ours = Experiment.open(one, feed)
+  spec theirs = Experiment.open(other, feed)
+  claim ours.chip.differs_only_in_empty_channels(theirs.chip)
+  claim ours.rhythm() == theirs.rhythm() and ours.chip.is_held_up() == theirs.chip.is_held_up()
 }
 
 pub fn Experiment.run(edit self, ticks: Int) {

@@ -131,6 +131,24 @@ test "a chosen trial has the idle links that are drawn now, and not those that i
   expect experiment.chip == fresh.chip and experiment.plan == later
 }
 
+test "the head start is 700, 400 or 300 beats, by the outlets that a working link touches" {
+  for (routes, beats) in [
+    (List<(Int, Int, Str)>(), 700),
+    ([(24, 2, `-`), (24, 10, `-`)], 700),
+    ([(24, 2, `-j`), (24, 2, `\`)], 700),
+    ([(22, 6, `////`), (24, 10, `-`)], 400),
+    ([(26, 6, `jj\\`)], 400),
+    ([(22, 6, `////`), (22, 6, `\\\\`)], 300),
+  ] {
+    var plan = Layout.line.plan()
+    for (column, row, route) in routes { plan.trace(column, row, route) }
+    expect head_start(plan) == beats
+
+    plan.erase(stem)
+    expect head_start(plan) == 700
+  }
+}
+
 // Only two spacings are surveyed, so that a move often chooses one that's finished.
 type Short = Int where 12 <= it <= 13
 
