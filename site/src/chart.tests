@@ -5,9 +5,8 @@ import ./looking {
   open_page, point_at, progress, stage_of, tally, verdict, wait_for_trials, wait_unseen,
 }
 import ./picture/sheet { Sheet }
-import ./rules/chip { Feed }
+import ./rules/chip { Chip, Feed }
 import ./rules/drawing { Drawing }
-import ./rules/experiment { Experiment }
 import ./rules/lattice
 import ./rules/layouts { Layout }
 import ./rules/plan { Plan }
@@ -63,12 +62,11 @@ test "a chosen entry comes in today's glazes, comes the same again, and is one s
   expect not is_on(tab, "Wander") and progress(tab) == "Repeats at 43 of 61 spacings"
 
   wait_unseen(tab, 0s)
-  var model = Experiment(Layout.necklace.plan(), Feed { spacing: 49, glazes: 5 })
-  model.run(700 * 49)
-  shown = Sheet(stage_of(tab).tile, model.chip, 25, 0)
+  model = Chip(Layout.necklace.plan()).after(700, Feed { spacing: 49, glazes: 5 })
+  shown = Sheet(stage_of(tab).tile, model, 25, 0)
 
   // The next bead may cover a bead's middle, so this looks at its left side.
-  for mark in model.chip.tile.marks[650..655] {
+  for mark in model.tile.marks[650..655] {
     at = shown.place_of(mark) else panic("it has a band")
     expect glaze_of(color_at(tab, at - vec2(shown.bead_radii().x * 0.65, 0))) == mark.drop.glaze
   }

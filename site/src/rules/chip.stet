@@ -108,9 +108,15 @@ pub fn Chip.new(plan: Plan) -> Chip {
 
 // The order in which a plan's links were drawn or saved makes no difference to a new chip, or to
 // one that's edited. A tick goes by the chip and the feed alone, so it makes none to their runs.
-pub proof fn ignores_order_of_drawing(chip: Chip, one: Plan, other: Plan) {
+pub proof fn new_ignores_order(one: Plan, other: Plan) {
   require one == other
   claim identical(Chip(one), Chip(other))
+
+  plan.has_one_reading_order(one.in_reading_order(), other.in_reading_order())
+}
+
+pub proof fn follow_ignores_order(chip: Chip, one: Plan, other: Plan) {
+  require one == other
   claim identical(edited(chip, one), edited(chip, other))
 
   plan.has_one_reading_order(one.in_reading_order(), other.in_reading_order())
@@ -224,6 +230,14 @@ pub fn Chip.tick(edit self, feed: Feed) {
 
   @pump(feed)
   if @loads() != loads { @settle_flows() }
+}
+
+// The chip once it has run for this many times the spacing.
+pub fn Chip.after(take self, beats: Int, feed: Feed) -> Chip {
+  claim motion.has_same_links(old self, result)
+
+  for _ in 0..beats * feed.spacing { @tick(feed) }
+  self
 }
 
 spec fn has_kept_the_spacing(before: Chip, after: Chip, feed: Feed) -> Bool {

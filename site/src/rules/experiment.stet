@@ -124,26 +124,29 @@ spec fn Experiment.has_crossed(self, was: Experiment, index: Int) -> Bool {
     }
 }
 
-pub fn Experiment.new(plan: Plan, feed: Feed) -> Experiment {
-  Experiment { plan, chip: Chip(plan), feed, survey: Survey(plan) }
-}
-
 // A chip has already run for this many beats when it appears, which is enough to fill most of the
 // tile. The fewer outlets share the tile, the more rows each has to fill.
 pub fn head_start(plan: Plan) -> Int {
+  working = idle.working_part(plan)
   outlets = Outlet.all.count(
-    outlet => plan.widths.any((link, _) => link.first == outlet.peg or link.second == outlet.peg)
+    outlet => working.widths.any((link, _) => link.first == outlet.peg or link.second == outlet.peg)
   )
   100 + 600 / max(outlets, 1)
 }
 
-// What the page opens on.
+// What the page opens on. As in a trial, the idle links are left out of the run, since even a dead
+// end could change how a flow is rounded.
 pub fn Experiment.open(plan: Plan, feed: Feed) -> Experiment {
   claim identical(result.plan, plan) and result.feed == feed
+  claim if under_way(plan, feed) returns bare {
+    result.chip.is_extension_of(bare) and result.chip.is_held_up() == bare.is_held_up()
+  }
 
-  var opened = Experiment(plan, feed)
-  opened.run(head_start(plan) * feed.spacing)
-  opened
+  Experiment { plan, chip: under_way(plan, feed).extended(plan), feed, survey: Survey(plan) }
+}
+
+fn under_way(plan: Plan, feed: Feed) -> Chip {
+  Chip(idle.working_part(plan)).after(head_start(plan), feed)
 }
 
 // Drawings with the same working links, in any order, open on the same drops, tile, pump and
@@ -151,10 +154,19 @@ pub fn Experiment.open(plan: Plan, feed: Feed) -> Experiment {
 pub proof fn opens_alike(one: Plan, other: Plan, feed: Feed) {
   require idle.working_part(one) == idle.working_part(other)
 
-  spec ours = Experiment.open(one, feed)
-  spec theirs = Experiment.open(other, feed)
-  claim ours.chip.differs_only_in_empty_channels(theirs.chip)
-  claim ours.rhythm() == theirs.rhythm() and ours.chip.is_held_up() == theirs.chip.is_held_up()
+  claim if Experiment.open(one, feed) returns ours {
+    if Experiment.open(other, feed) returns theirs {
+      ours.chip.differs_only_in_empty_channels(theirs.chip)
+        and ours.rhythm() == theirs.rhythm()
+        and ours.chip.is_held_up() == theirs.chip.is_held_up()
+    }
+  }
+
+  chip.new_ignores_order(idle.working_part(one), idle.working_part(other))
+  prove head_start(one) == head_start(other)
+  prove if under_way(one, feed) returns ours {
+    if under_way(other, feed) returns theirs { identical(ours, theirs) }
+  }
 }
 
 pub fn Experiment.run(edit self, ticks: Int) {

@@ -6,6 +6,11 @@ const stem = Link { first: 81, second: 82 }
 const spur = Link { first: 68, second: 81 }
 const usual = Showing { row_beats: 24, since: 0 }
 
+// It has no head start.
+fn Experiment.new(plan: Plan, feed: Feed) -> Experiment {
+  Experiment { plan, chip: Chip(plan), feed, survey: Survey(plan) }
+}
+
 fn steady_ladder() -> Experiment {
   var experiment = Experiment(Layout.ladder.plan(), Feed { spacing: 34, glazes: 3 })
   experiment.run(34 * 200)

@@ -27,11 +27,22 @@ pub fn Trial.run(plan: Plan, spacing: Spacing) -> Trial {
   claim identical(result.working, idle.working_part(plan)) and result.spacing == spacing
 
   working = idle.working_part(plan)
-  var chip = Chip(working)
-  for _ in 0..trial_beats * spacing { chip.tick(Feed { spacing, glazes: 1 }) }
-
+  chip = Chip(working).after(trial_beats, Feed { spacing, glazes: 1 })
   entry = Entry { rhythm: rhythm.find(chip.tile, 0), is_held_up: chip.is_held_up() }
   Trial { working, spacing, chip, entry }
+}
+
+// Neither idle links nor the order of drawing make any difference to a trial.
+pub proof fn trials_agree(one: Plan, other: Plan, spacing: Spacing) {
+  require idle.working_part(one) == idle.working_part(other)
+
+  claim if Trial.run(one, spacing) returns ours {
+    if Trial.run(other, spacing) returns theirs {
+      identical(ours.chip, theirs.chip) and ours.entry == theirs.entry
+    }
+  }
+
+  chip.new_ignores_order(idle.working_part(one), idle.working_part(other))
 }
 
 // `trials` has those that are finished.
