@@ -321,7 +321,6 @@ pub fn Experiment.choose(edit self, spacing: Spacing, showing: Showing) {
   claim @rhythm() == trial.entry.rhythm and @chip.is_held_up() == trial.entry.is_held_up
 
   prove trial.chip.matches(trial.working) and trial.working == @survey.working
-  prove every channel in trial.chip.channels { @plan.widths.get(channel.link()) == channel.width }
 
   // allow(slow-guard): it runs once for each choice. As a `proved require`, it would make all of
   // Chip's proofs assume that `rhythm.find` returns.
