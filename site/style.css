@@ -55,7 +55,7 @@ canvas:not(:focus-visible) + .keys { display: none; }
 .notice, .captions .unsaved { position: absolute; font-size: 0.9rem; font-style: normal; line-height: 1rem; color: #ff9d85; white-space: nowrap; pointer-events: none; }
 .notice { bottom: 100%; }
 
-/* A refused save's notice has a corner of the captions that's always free. */
+/* A refused save's notice has a corner of the captions that's free. */
 .unsaved { top: 0; left: 1.5rem; }
 
 .tools { display: flex; align-items: center; gap: 0.25rem; }
@@ -188,9 +188,14 @@ dl.shortcuts { display: block; columns: 2; column-gap: 2rem; }
   .segmented button { flex: none; padding-inline: 0.4rem; font-size: 0.85rem; }
   h1 { font-size: 1.25rem; }
   hgroup p { display: none; }
-  .captions { flex-direction: column-reverse; align-items: center; gap: 0; padding-top: 1rem; }
-  .unsaved { right: auto; }
+  .captions { flex-direction: column-reverse; align-items: center; gap: 0; }
   .captions { font-size: min(0.85rem, 3.4vw); }
+
+  /* Here the two notices have one line, so they stand side by side if both show. */
+  .unsaved { right: auto; }
+  .captions:has(.notice:not(:empty)) .unsaved { left: 48vw; font-size: inherit; }
+  .captions:has(.unsaved) .notice { right: calc(50% + 2vw + 0.6rem); font-size: inherit; }
+
   .reading { flex-direction: column; align-items: center; }
   .tools { flex-wrap: wrap; justify-content: center; column-gap: 0; }
   #survey-button { margin-right: 0.4rem; padding-inline: 0.5rem; font-size: 0.85rem; }

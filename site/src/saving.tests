@@ -251,10 +251,14 @@ test "Wander brings no notice, and at any width a refusal can be read along with
   var canvases = List<(Int, BoundingBox)>()
   for width in [320, 360, 700, 701, 940, 941, 1280] {
     tab.resize(width, 800)
-    box = tab.bounding_box(css(".unsaved"))
-    expect box.x >= 0.0 and box.x + box.width <= F64(width) and box.width > 160.0
-    expect tab.bounding_boxes(css("canvas, .hint, .reading *:not(.unsaved), button"))
-      .all(other => not other.overlaps(box))
+    boxes = tab.bounding_boxes(css(".notice, .unsaved"))
+    expect boxes.size == 2 and not boxes[0].overlaps(boxes[1])
+    for box in boxes {
+      expect box.x >= 0.0 and box.x + box.width <= F64(width) and box.width > 130.0
+      expect tab.bounding_boxes(css("canvas, .hint, .reading *:not(.notice), button"))
+        .all(other => not other.overlaps(box))
+    }
+
     canvases.push((width, tab.bounding_box(css("canvas"))))
   }
 
