@@ -54,8 +54,9 @@ test "a needle points down the branch that's emptier" {
   expect fittings.needles(opening().chip.channels)
     .any(needle => needle.at.x == 2 and needle.heading.y > 0)
 
-  on_needle = grid(4.3, 6.3)
-  expect brightness(color_at(tab, on_needle)) < brightness(color_at(tab, grid(4.7, 6.7))) - 30
+  // No mote lies on this part of the oil.
+  (on_needle, on_oil) = (grid(4.3, 6.3), grid(4.85, 6.85))
+  expect brightness(color_at(tab, on_needle)) < brightness(color_at(tab, on_oil)) - 30
 }
 
 test "every drop is drawn where it is, in its own glaze" {
