@@ -2,7 +2,8 @@ import shading { vec2 }
 import test_tabs { BoundingBox, BrowserTab, css, open_blank_tab, open_tab, wait }
 import ./looking {
   color_at, dials, entry, erase_inlet_link, finished, glaze_of, grid, is_glass, layout_shown,
-  open_page, point_at, progress, stage_of, tally, verdict, wait_for_trials, wait_unseen,
+  open_page, open_paused, point_at, progress, stage_of, tally, verdict, wait_for_trials,
+  wait_unseen,
 }
 import ./picture/sheet { Sheet }
 import ./rules/chip { Chip, Feed }
@@ -43,6 +44,22 @@ test "Loop's survey spreads out from the dial, and an entry that's held up bring
   expect tally(tab) == "511 released = 62 in channels + 449 printed"
   expect dials(tab) == ["0.20 s", "3", "55 drops"]
   expect tab.attribute(css("[aria-current=true]"), "id") == "entry-12"
+}
+
+test "at 0.20 s, Ladder's trial ends with its pump recovered, and Honeycomb's with it held up" {
+  set_time_limit(5m)
+  (layout, counts, is_held_up) = each(
+    ("Ladder", "698 released = 51 in channels + 647 printed", false),
+    ("Honeycomb", "501 released = 109 in channels + 392 printed", true),
+  )
+  tab = open_paused()
+  tab.click(layout)
+  tab.type("Spacing", "12")
+  tab.click("Survey")
+  wait_for_trials(1)
+  tab.click(entry(12))
+  expect verdict(tab) == ["No repeat in sight"] and tally(tab) == counts
+  expect tab.is_visible("Pump held up by the queue") == is_held_up
 }
 
 test "a chosen entry comes in today's glazes, comes the same again, and is one step for Undo" {

@@ -1,5 +1,5 @@
 import test_tabs { BrowserTab, css, open_tab }
-import ./looking { grid, point_at }
+import ./looking { grid, open_paused, point_at }
 
 with test_tabs
 
@@ -106,6 +106,21 @@ test "the keyboard alone can look back along the tile" {
   tab = open_tab("/")
   tab.focus(css("canvas"))
   tab.press("pageup")
+  expect tab.is_visible("Back to the latest rows")
+
+  tab.press("pagedown")
+  expect not tab.is_visible("Back to the latest rows")
+}
+
+test "the tile scrolls back no further than its first row" {
+  set_time_limit(2m)
+  tab = open_paused()
+  tab.click("Loop")
+  tab.press_in("Surprise", "tab")
+  expect tab.is_focused(css("canvas"))
+
+  for _ in 0..20 { tab.press("pageup") }
+  for _ in 0..8 { tab.press("pagedown") }
   expect tab.is_visible("Back to the latest rows")
 
   tab.press("pagedown")

@@ -16,6 +16,14 @@ pub fn open_page(width: Int = 1000, height: Int = 640) -> BrowserTab {
   tab
 }
 
+// It has no GPU, so it's quick, but has no picture.
+pub fn open_paused() -> BrowserTab {
+  tab = open_blank_tab()
+  tab.set_reduced_motion(true)
+  tab.visit("/")
+  tab
+}
+
 // A test's GPU is slow, so only the last frames of a wait are drawn.
 pub fn wait_unseen(tab: BrowserTab, time: Duration) {
   tab.set_gpu_drawing(false)

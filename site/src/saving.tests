@@ -1,7 +1,7 @@
 import test_tabs { BoundingBox, BrowserTab, css, open_blank_tab, open_tab, role, wait }
 import ./looking {
-  dials, entry, erase_inlet_link, grid, layout_shown, open_page, point_at, stroke, tally, verdict,
-  wait_for_trials,
+  dials, entry, erase_inlet_link, grid, layout_shown, open_page, open_paused, point_at, stroke,
+  tally, verdict, wait_for_trials,
 }
 import ./rules/layouts { Layout }
 
@@ -99,6 +99,80 @@ test "the head start counts an outlet that's been joined up, and not one that's 
   tab.reload()
   expect verdict(tab) == ["Repeats every 19 drops"]
   expect tally(tab) == "400 released = 25 in channels + 375 printed"
+}
+
+test "a layout says the same when it's pressed as after a reload" {
+  set_time_limit(5m)
+  (layout, name, counts, row) = each(
+    ("Line", "A steady beat", "700 released = 9 in channels + 691 printed", 24),
+    ("Loop", "Repeats every 19 drops", "700 released = 24 in channels + 676 printed", 19),
+    ("Ladder", "A steady rhythm of 5 drops", "400 released = 18 in channels + 382 printed", 25),
+    ("Necklace", "Repeats every 14 drops", "700 released = 27 in channels + 673 printed", 28),
+    ("Delta", "Repeats every 26 drops", "300 released = 26 in channels + 274 printed", 26),
+    ("Honeycomb", "No repeat in sight", "300 released = 55 in channels + 245 printed", 24),
+  )
+  tab = open_paused()
+  tab.click(layout)
+  expect verdict(tab) == [name] and tally(tab) == counts and dials(tab)[2] == "{row} drops"
+
+  tab.reload()
+  expect verdict(tab) == [name] and tally(tab) == counts and dials(tab)[2] == "{row} drops"
+}
+
+test "a pinch that can go no further is no step, and a reload opens on those that were redone" {
+  set_time_limit(5m)
+  tab = open_paused()
+  for button in ["Loop", "Pinch"] { tab.click(button) }
+  for _ in 0..4 { stroke(tab, [grid(10, 1)]) }
+  for _ in 0..3 {
+    expect layout_shown(tab).is_empty()
+    tab.click("Undo")
+  }
+
+  expect layout_shown(tab) == ["Loop"]
+
+  for _ in 0..3 { tab.click("Redo") }
+  tab.reload()
+  expect verdict(tab) == ["Repeats every 20 drops"]
+  expect tally(tab) == "700 released = 23 in channels + 677 printed"
+}
+
+test "a reload opens on a link that was widened" {
+  set_time_limit(5m)
+  tab = open_paused()
+  for button in ["Loop", "Widen"] { tab.click(button) }
+  stroke(tab, [grid(10, 1)])
+  tab.reload()
+  expect verdict(tab) == ["Repeats every 23 drops"]
+  expect tally(tab) == "700 released = 24 in channels + 676 printed"
+}
+
+test "the head start counts an outlet that's joined only by way of another" {
+  set_time_limit(5m)
+  tab = open_paused()
+  tab.click("Line")
+  stroke(tab, [grid(26, 6), grid(24, 8), grid(26, 10)])
+  tab.reload()
+  expect saved(tab)?.widths.size == 17 and verdict(tab) == ["A steady beat"]
+  expect tally(tab) == "400 released = 9 in channels + 391 printed"
+}
+
+test "an arrow key ends a stroke, which is then saved, and is one step for Undo" {
+  set_time_limit(5m)
+  tab = open_paused()
+  tab.click("Loop")
+  point_at(tab, grid(0, 0))
+  tab.pointer_down()
+  point_at(tab, grid(4, 0))
+  tab.press("right")
+  expect saved(tab)?.widths.size == 32
+
+  point_at(tab, grid(10, 0))
+  tab.pointer_up()
+  expect saved(tab)?.widths.size == 32
+
+  tab.click("Undo")
+  expect saved(tab)?.widths.size == 30 and layout_shown(tab) == ["Loop"]
 }
 
 fn settings(tab: BrowserTab) -> List<Text> {
