@@ -1,4 +1,4 @@
-// What holds partway through a tick. It's only here to prove the claims in chip.stet.
+// What holds partway through a tick. It's only here to prove the claims in chip.stet and chip/.
 part of chip
 
 // Whether only the drops have changed.
