@@ -1,4 +1,5 @@
 // A chip as a person works on it: its plan, its feed, the plan's survey, and the steps to undo.
+// Undo's steps have a part in experiment/.
 import ./chip { Chip, Feed, GlazeCount, Spacing }
 import ./idle
 import ./lattice { Link, Outlet }
@@ -7,17 +8,8 @@ import ./rhythm { Rhythm }
 import ./survey { Survey, Trial }
 import ./tile { RowBeats }
 
-const max_steps = 200
-
-// How the page was showing a chip: the length of its rows, and the drop that Wander counts from.
-pub data Showing { row_beats: RowBeats, since: Int }
-
-// A chip that's been put away, with all that it needs to go on. The glazes aren't its own.
-type Shelved { plan: Plan, chip: Chip, spacing: Spacing, undisturbed_since: Size }
-  claim @chip.matches(@plan)
-
-// A step holds whichever side of its change isn't on the plate.
-type Step = stroke(Plan) | new_chip(Shelved, Showing)
+part experiment/undo
+part proofs/experiment
 
 // Undo has the first `done` steps, and Redo has the rest. `undisturbed_since` is the number of the
 // first drop that was released after the latest change.
@@ -71,59 +63,6 @@ pub type Experiment {
     }
   }
 
-pub proof fn trials_have_the_working_links(experiment: Experiment, spacing: Spacing) {
-  claim if experiment.survey.trials.get(spacing) is some(trial) {
-    trial.chip.matches(idle.working_part(experiment.plan))
-      and every channel in trial.chip.channels {
-        experiment.plan.widths.get(channel.link()) == channel.width
-      }
-  }
-
-  if experiment.survey.trials.get(spacing) is some(trial) {
-    equal_plans_match(trial.chip, trial.working, experiment.survey.working)
-  }
-}
-
-proof fn equal_plans_match(chip: Chip, one: Plan, other: Plan) {
-  require one == other, chip.matches(one)
-  claim chip.matches(other)
-}
-
-spec fn Experiment.still_has(self, earlier: Chip) -> Bool {
-  @chip.carries_on_from(earlier) or any step in @steps {
-    step is :new_chip(other, _) and other.chip.carries_on_from(earlier)
-  }
-}
-
-spec fn Experiment.has_on_plate(self, other: Shelved) -> Bool {
-  identical(@plan, other.plan)
-    and identical(@chip, other.chip)
-    and (@feed.spacing, @undisturbed_since) == (other.spacing, other.undisturbed_since)
-}
-
-// Whether there's one new step since `was`. It follows the latest 199 of those that Undo had, and
-// Redo has none.
-spec fn Experiment.has_one_more_step(self, was: Experiment) -> Bool {
-  @done == @steps.size == min(was.done + 1, 200)
-    and every i in 0..@done - 1 { identical(@steps[i], was.steps[i + was.done + 1 - @done]) }
-}
-
-// Whether the plate and one step have changed sides since `was`, and no other step has changed.
-spec fn Experiment.has_crossed(self, was: Experiment, index: Int) -> Bool {
-  @steps.size == was.steps.size
-    and (every i, step in @steps { i == index or identical(step, was.steps[i]) })
-    and match (was.steps.get(index), @steps.get(index)) {
-      (some(:stroke(wanted)), some(:stroke(left))) => identical(@plan, wanted)
-        and identical(left, was.plan)
-        and @feed == was.feed
-        and @chip.carries_on_from(was.chip)
-        and @chip.is_edit_of(was.chip, @plan)
-      (some(:new_chip(wanted, _)), some(:new_chip(left, _))) =>
-        @has_on_plate(wanted) and was.has_on_plate(left)
-      else => false
-    }
-}
-
 // A chip has already run for this many beats when it appears, which is enough to fill most of the
 // tile. The fewer outlets share the tile, the more rows each has to fill.
 pub fn head_start(plan: Plan) -> Int {
@@ -147,26 +86,6 @@ pub fn Experiment.open(plan: Plan, feed: Feed) -> Experiment {
 
 fn under_way(plan: Plan, feed: Feed) -> Chip {
   Chip(idle.working_part(plan)).after(head_start(plan), feed)
-}
-
-// Drawings with the same working links, in any order, open on the same drops, tile, pump and
-// rhythm.
-pub proof fn opens_alike(one: Plan, other: Plan, feed: Feed) {
-  require idle.working_part(one) == idle.working_part(other)
-
-  claim if Experiment.open(one, feed) returns ours {
-    if Experiment.open(other, feed) returns theirs {
-      ours.chip.differs_only_in_empty_channels(theirs.chip)
-        and ours.rhythm() == theirs.rhythm()
-        and ours.chip.is_held_up() == theirs.chip.is_held_up()
-    }
-  }
-
-  chip.new_ignores_order(idle.working_part(one), idle.working_part(other))
-  prove head_start(one) == head_start(other)
-  prove if under_way(one, feed) returns ours {
-    if under_way(other, feed) returns theirs { identical(ours, theirs) }
-  }
 }
 
 pub fn Experiment.run(edit self, ticks: Int) {
@@ -202,84 +121,11 @@ pub fn Experiment.redraw(edit self, take plan: Plan) {
   if plan != @plan { @follow(plan) }
 }
 
-// Makes all that has changed since the plan was `before` into one step for Undo.
-pub fn Experiment.finish_stroke(edit self, take before: Plan) {
-  claim if before == @plan {
-    identical(self, old self)
-  } else {
-    @has_one_more_step(old self) and @steps.last() == :stroke(before)
-  }
-
-  if before != @plan { @record(:stroke(before)) }
-}
-
-fn Experiment.record(edit self, take step: Step) {
-  @steps.truncate(@done)
-  @steps.push(step)
-  if @steps.size > max_steps { _ = @steps.remove(0) }
-  @done = @steps.size
-}
-
-pub fn Experiment.can_undo(self) -> Bool { @done > 0 }
-pub fn Experiment.can_redo(self) -> Bool { @done < @steps.size }
-
-// If these bring back another chip, they keep `showing` with this one, and return the other's.
-pub fn Experiment.undo(edit self, showing: Showing) -> Showing? {
-  claim if old @done == 0 {
-    identical(self, old self)
-  } else {
-    @done == old @done - 1 and @has_crossed(old self, @done)
-  }
-
-  if not @can_undo() { return none }
-  @done -= 1
-  @cross(@done, showing)
-}
-
-pub fn Experiment.redo(edit self, showing: Showing) -> Showing? {
-  claim if old @done == old @steps.size {
-    identical(self, old self)
-  } else {
-    @done == old @done + 1 and @has_crossed(old self, old @done)
-  }
-
-  if not @can_redo() { return none }
-  @done += 1
-  @cross(@done - 1, showing)
-}
-
-// Goes to the other side of a step. A stroke brings back the channels, and not the drops that were
-// in them.
-fn Experiment.cross(edit self, index: Size, showing: Showing) -> Showing? {
-  match take replace(edit @steps[index], :stroke(@plan)) {
-    :stroke(plan) => {
-      @follow(plan)
-      none
-    }
-    :new_chip(other, shown) => {
-      @steps[index] = :new_chip(@exchange(other), showing)
-      shown
-    }
-  }
-}
-
 fn Experiment.follow(edit self, take plan: Plan) {
   @chip.follow(plan)
   @survey.follow(plan)
   @plan = plan
   @undisturbed_since = @chip.released
-}
-
-// Puts another chip on the plate, and returns the one that was there.
-fn Experiment.exchange(edit self, take other: Shelved) -> Shelved {
-  Shelved { plan, chip, spacing, undisturbed_since } = take other
-  @survey.follow(plan)
-  Shelved {
-    plan: replace(edit @plan, plan),
-    chip: replace(edit @chip, chip),
-    spacing: replace(edit @feed.spacing, spacing),
-    undisturbed_since: replace(edit @undisturbed_since, undisturbed_since),
-  }
 }
 
 // Puts the chip away for Undo, and begins another with a clean tile. That runs for some beats, so
