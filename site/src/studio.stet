@@ -3,7 +3,7 @@ import ./chimes
 import ./picture/sheet
 import ./rules/chip { Chip, Feed, GlazeCount, Spacing }
 import ./rules/drawing { Drawing }
-import ./rules/experiment { Experiment, Showing, head_start }
+import ./rules/experiment { Experiment, Showing }
 import ./rules/layouts { Layout }
 import ./rules/plan { Plan }
 import ./rules/rhythm { Rhythm }
@@ -108,7 +108,7 @@ fn save_step() {
 }
 
 pub fn load(plan: Plan, spacing: Spacing) {
-  @experiment.start_over(plan, spacing, head_start(plan), showing())
+  @experiment.start_over(plan, spacing, showing())
   show_new_chip()
   save_step()
 }

@@ -1,8 +1,8 @@
 // A chip as a person works on it: its plan, its feed, the plan's survey, and the steps to undo.
 // Undo's steps have a part in experiment/.
 import ./chip { Chip, Feed, GlazeCount, Spacing }
+import ./fresh
 import ./idle
-import ./lattice { Link, Outlet }
 import ./plan { Plan }
 import ./rhythm { Rhythm }
 import ./survey { Survey, Trial }
@@ -63,29 +63,14 @@ pub type Experiment {
     }
   }
 
-// A chip has already run for this many beats when it appears, which is enough to fill most of the
-// tile. The fewer outlets share the tile, the more rows each has to fill.
-pub fn head_start(plan: Plan) -> Int {
-  working = idle.working_part(plan)
-  outlets = Outlet.all.count(
-    outlet => working.widths.any((link, _) => link.first == outlet.peg or link.second == outlet.peg)
-  )
-  100 + 600 / max(outlets, 1)
-}
-
-// What the page opens on. As in a trial, the idle links are left out of the run, since even a dead
-// end could change how a flow is rounded.
+// What the page opens on.
 pub fn Experiment.open(plan: Plan, feed: Feed) -> Experiment {
   claim identical(result.plan, plan) and result.feed == feed
-  claim if under_way(plan, feed) returns bare {
+  claim if fresh.bare_chip(plan, feed) returns bare {
     result.chip.is_extension_of(bare) and result.chip.is_held_up() == bare.is_held_up()
   }
 
-  Experiment { plan, chip: under_way(plan, feed).extended(plan), feed, survey: Survey(plan) }
-}
-
-fn under_way(plan: Plan, feed: Feed) -> Chip {
-  Chip(idle.working_part(plan)).after(head_start(plan), feed)
+  Experiment { plan, chip: fresh.chip_for_plate(plan, feed), feed, survey: Survey(plan) }
 }
 
 pub fn Experiment.run(edit self, ticks: Int) {
@@ -128,22 +113,22 @@ fn Experiment.follow(edit self, take plan: Plan) {
   @undisturbed_since = @chip.released
 }
 
-// Puts the chip away for Undo, and begins another with a clean tile. That runs for some beats, so
-// that there's a pattern to see.
+// Puts the chip away for Undo, and a fresh one on the plate, as for a layout or Surprise. `beats`
+// is for tests, which can cut the head start short.
 pub fn Experiment.start_over(
   edit self,
   plan: Plan,
   spacing: Spacing,
-  beats: Int,
   showing: Showing,
+  beats: Int? = none,
 ) {
   claim identical(@plan, plan) and @feed.spacing == spacing
   claim @has_one_more_step(old self)
   claim @steps.last() is some(:new_chip(left, _)) and (old self).has_on_plate(left)
 
-  earlier = @exchange(Shelved { plan, chip: Chip(plan), spacing, undisturbed_since: 0 })
+  chip = fresh.chip_for_plate(plan, Feed { ..@feed, spacing }, beats: beats)
+  earlier = @exchange(Shelved { plan, chip, spacing, undisturbed_since: 0 })
   @record(:new_chip(earlier, showing))
-  @run(beats * spacing)
 }
 
 pub fn Experiment.add_trial(edit self, take trial: Trial) {

@@ -1,3 +1,4 @@
+import ./lattice { Link }
 import ./layouts { Layout }
 
 const stem = Link { first: 81, second: 82 }
@@ -72,7 +73,7 @@ test "a new spacing or a pinch has the rhythm read afresh, but new glazes don't"
 
 test "starting over cleans the tile, and Undo brings back the old chip" {
   var experiment = steady_ladder()
-  experiment.start_over(Layout.ring.plan(), 40, 5, usual)
+  experiment.start_over(Layout.ring.plan(), 40, usual, beats: 5)
   expect experiment.chip.released == 5 and experiment.chip.tile.marks.is_empty()
   expect experiment.feed == Feed { spacing: 40, glazes: 3 }
 
@@ -85,7 +86,7 @@ test "starting over cleans the tile, and Undo brings back the old chip" {
 test "Undo reaches the latest 200 steps, whether they're strokes or chips" {
   var experiment = Experiment(Plan {}, Feed { spacing: 30, glazes: 3 })
   for beats in 1..=101 {
-    experiment.start_over(Layout.line.plan(), 12, beats, usual)
+    experiment.start_over(Layout.line.plan(), 12, usual, beats: beats)
     before = copy experiment.plan
     experiment.pinch_stem()
     experiment.finish_stroke(before)
@@ -105,14 +106,14 @@ test "a chosen trial is what it promised, in today's glazes, each time that it's
   set_time_limit(2m)
   var experiment = Experiment(Layout.ring.plan(), Feed { spacing: 26, glazes: 3 })
   experiment.run(500)
-  var fresh = Experiment(experiment.plan, Feed { spacing: 12, glazes: 5 })
-  fresh.run(700 * 12)
+  var model = Experiment(experiment.plan, Feed { spacing: 12, glazes: 5 })
+  model.run(700 * 12)
 
   experiment.add_trial(Trial.run(experiment.plan, 12))
   experiment.set_glazes(5)
   for _ in 0..2 {
     experiment.choose(12, usual)
-    expect experiment.chip == fresh.chip and experiment.feed == fresh.feed
+    expect experiment.chip == model.chip and experiment.feed == model.feed
     expect experiment.rhythm() == :repeats(55) and experiment.chip.is_held_up()
     experiment.run(100)
   }
@@ -131,27 +132,9 @@ test "a chosen trial has the idle links that are drawn now, and not those that i
   experiment.choose(12, usual)
   expect experiment.rhythm() == :repeats(55) and experiment.chip.is_held_up()
 
-  var fresh = Experiment(later, Feed { spacing: 12, glazes: 3 })
-  fresh.run(700 * 12)
-  expect experiment.chip == fresh.chip and experiment.plan == later
-}
-
-test "the head start is 700, 400 or 300 beats, by the outlets that a working link touches" {
-  for (routes, beats) in [
-    (List<(Int, Int, Str)>(), 700),
-    ([(24, 2, `-`), (24, 10, `-`)], 700),
-    ([(24, 2, `-j`), (24, 2, `\`)], 700),
-    ([(22, 6, `////`), (24, 10, `-`)], 400),
-    ([(26, 6, `jj\\`)], 400),
-    ([(22, 6, `////`), (22, 6, `\\\\`)], 300),
-  ] {
-    var plan = Layout.line.plan()
-    for (column, row, route) in routes { plan.trace(column, row, route) }
-    expect head_start(plan) == beats
-
-    plan.erase(stem)
-    expect head_start(plan) == 700
-  }
+  var model = Experiment(later, Feed { spacing: 12, glazes: 3 })
+  model.run(700 * 12)
+  expect experiment.chip == model.chip and experiment.plan == later
 }
 
 // Only two spacings are surveyed, so that a move often chooses one that's finished.
@@ -237,7 +220,7 @@ test "however steps are mixed, each chip is just what it would be on its own" (m
         model.add(Point { plate: model.points[model.at].plate, plan })
       }
       :choose(layout) => {
-        experiment.start_over(layout.plan(), layout.spacing, 8, usual)
+        experiment.start_over(layout.plan(), layout.spacing, usual, beats: 8)
         model.plates.push(Plate { chip: Chip(layout.plan()), spacing: layout.spacing })
         model.add(Point { plate: model.plates.size - 1, plan: layout.plan() })
         model.run(8 * layout.spacing)

@@ -1,5 +1,6 @@
 // A drawing's rhythms at every spacing. Each comes from a trial, whose chip is kept as it ended.
 import ./chip { Chip, Feed, Spacing }
+import ./fresh
 import ./idle
 import ./plan { Plan }
 import ./rhythm { Rhythm }
@@ -26,10 +27,9 @@ pub type Trial {
 pub fn Trial.run(plan: Plan, spacing: Spacing) -> Trial {
   claim identical(result.working, idle.working_part(plan)) and result.spacing == spacing
 
-  working = idle.working_part(plan)
-  chip = Chip(working).after(trial_beats, Feed { spacing, glazes: 1 })
+  chip = fresh.bare_chip(plan, Feed { spacing, glazes: 1 }, beats: trial_beats)
   entry = Entry { rhythm: rhythm.find(chip.tile, 0), is_held_up: chip.is_held_up() }
-  Trial { working, spacing, chip, entry }
+  Trial { working: idle.working_part(plan), spacing, chip, entry }
 }
 
 // Neither idle links nor the order of drawing make any difference to a trial.

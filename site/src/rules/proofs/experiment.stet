@@ -34,8 +34,8 @@ pub proof fn opens_alike(one: Plan, other: Plan, feed: Feed) {
   }
 
   chip.new_ignores_order(idle.working_part(one), idle.working_part(other))
-  prove head_start(one) == head_start(other)
-  prove if under_way(one, feed) returns ours {
-    if under_way(other, feed) returns theirs { identical(ours, theirs) }
+  prove fresh.head_start(one) == fresh.head_start(other)
+  prove if fresh.bare_chip(one, feed) returns ours {
+    if fresh.bare_chip(other, feed) returns theirs { identical(ours, theirs) }
   }
 }
