@@ -44,7 +44,7 @@ pub fn Experiment.undo(edit self, showing: Showing) -> Showing? {
 
   if not @can_undo() { return none }
   @done -= 1
-  @cross(@done, showing)
+  @cross(showing)
 }
 
 pub fn Experiment.redo(edit self, showing: Showing) -> Showing? {
@@ -55,20 +55,26 @@ pub fn Experiment.redo(edit self, showing: Showing) -> Showing? {
   }
 
   if not @can_redo() { return none }
+  shown = @cross(showing)
   @done += 1
-  @cross(@done - 1, showing)
+  shown
 }
 
-// Goes to the other side of a step. A stroke brings back the channels, and not the drops that were
-// in them.
-fn Experiment.cross(edit self, index: Size, showing: Showing) -> Showing? {
-  match take replace(edit @steps[index], :stroke(@plan)) {
+// Goes to the other side of the first step that Redo has, and leaves this side in its place. A
+// stroke brings back the channels, and not the drops that were in them.
+fn Experiment.cross(edit self, showing: Showing) -> Showing? {
+  proved require @done < @steps.size
+
+  // The step is taken out of the list meanwhile, so that a chip is moved and not copied.
+  match take @steps.remove(@done) {
     :stroke(plan) => {
+      @steps.insert(@done, :stroke(@plan))
       @follow(plan)
       none
     }
     :new_chip(other, shown) => {
-      @steps[index] = :new_chip(@exchange(other), showing)
+      earlier = @exchange(other)
+      @steps.insert(@done, :new_chip(earlier, showing))
       shown
     }
   }
