@@ -9,8 +9,8 @@ import ./rules/chip { Feed }
 import ./rules/drawing { Drawing }
 import ./rules/layouts { Layout }
 import ./rules/plan { Plan }
+import ./rules/sketches { traced }
 import ./rules/survey { spacings }
-import ./rules/tangles
 
 with test_tabs
 
@@ -178,6 +178,8 @@ test "surveying changes no mark, step or save, and closing it keeps the finished
   expect finished(tab) == [14] + first_ten
 }
 
+const loop_plan = Layout.ring.plan()
+
 fn open_loop() -> BrowserTab {
   tab = open_page(width: 1280, height: 800)
   tab.set_gpu_drawing(false)
@@ -249,7 +251,8 @@ test "dead ends can be drawn, pinched, widened and erased, and the survey then g
   use_tool(tab, "Erase", [grid(19, 6)])
   use_tool(tab, "Draw", [grid(0, 6), grid(1, 5)])
   stroke(tab, [grid(26, 6), grid(25, 5)])
-  expect saved_plan(tab) == loop_with([(4, 6, `-<->-----`), (0, 6, `/`), (25, 5, `\`)])
+  expect saved_plan(tab)
+    == traced([(4, 6, `-<->-----`), (0, 6, `/`), (25, 5, `\`)], onto: loop_plan)
 
   tab.click("Survey")
   expect has_five_entries(tab)
@@ -262,12 +265,6 @@ test "dead ends can be drawn, pinched, widened and erased, and the survey then g
 fn saved_plan(tab: BrowserTab) -> Plan {
   text = tab.stored(:local, "drawing") else panic("nothing is saved")
   Plan { widths: (drawing.read(text) else panic("the save can't be read")).widths }
-}
-
-fn loop_with(routes: [(Int, Int, Str)]) -> Plan {
-  var plan = Layout.ring.plan()
-  for (column, row, route) in routes { plan.trace(column, row, route) }
-  plan
 }
 
 test "trials wait for a stroke of idle links, which empties the survey as soon as they work" {
@@ -307,7 +304,7 @@ test "rubbing out what's left of a cut branch keeps the survey, and cutting the 
   tab.click("Survey")
   stroke(tab, [grid(4.5, 5.5), grid(9, 1), grid(17, 1), grid(21.5, 5.5)])
   expect tally(tab) == "700 released = 15 in channels + 685 printed"
-  expect saved_plan(tab).widths.size == Layout.ring.plan().widths.size - 14
+  expect saved_plan(tab).widths.size == loop_plan.widths.size - 14
 
   tab.click("Survey")
   expect progress(tab) == "Surveyed 5 of 61" and finished_names(tab) == steady
@@ -326,7 +323,8 @@ test "a ring that's on its own is idle, but closing one on a stalk empties the s
   stroke(tab, [grid(0, 0), grid(2, 0), grid(1, 1), grid(0, 0)])
   stroke(tab, [grid(4, 6), grid(14, 6)])
   stroke(tab, [grid(12, 6), grid(13, 5)])
-  expect saved_plan(tab) == loop_with([(0, 0, `-j`), (0, 0, `\`), (4, 6, `-----`), (12, 6, `/`)])
+  expect saved_plan(tab)
+    == traced([(0, 0, `-j`), (0, 0, `\`), (4, 6, `-----`), (12, 6, `/`)], onto: loop_plan)
 
   tab.click("Survey")
   expect has_five_entries(tab)
@@ -344,7 +342,7 @@ test "a layout that only takes idle links away keeps the survey, and so does und
   tab.click("Survey")
   stroke(tab, [grid(0, 0), grid(6, 0)])
   for button in ["Loop", "Undo", "Survey"] { tab.click(button) }
-  expect saved_plan(tab) == loop_with([(0, 0, `---`)]) and has_five_entries(tab)
+  expect saved_plan(tab) == traced([(0, 0, `---`)], onto: loop_plan) and has_five_entries(tab)
 
   use_tool(tab, "Pinch", [grid(1, 6)])
   expect progress(tab) == "Surveyed 0 of 61"
@@ -356,7 +354,7 @@ test "a trial that's under way goes on through a key's stroke of an idle link, a
   tab.click("Survey")
   wait(4ms)
   tab.press_in(css("canvas"), "shift+up")
-  expect saved_plan(tab) == loop_with([(0, 6, `/`)])
+  expect saved_plan(tab) == traced([(0, 6, `/`)], onto: loop_plan)
 
   wait(4ms)
   tab.click("Undo")
@@ -378,7 +376,7 @@ test "a kept entry can be chosen in the middle of a stroke, and leaves the drawi
   tab.pointer_up()
   tab.hover(css("h1"))
   expect verdict(tab) == ["Repeats every 21 drops"] and finished(tab) == [25, 26, 27]
-  expect saved_plan(tab) == loop_with([(4, 6, `---`)])
+  expect saved_plan(tab) == traced([(4, 6, `---`)], onto: loop_plan)
 
   // The stray links from the time of the trial are gone, and the new ones show, with no oil's glow.
   tab.click("Survey")
@@ -411,7 +409,7 @@ fn first_trial(tab: BrowserTab) -> (Text, Text) {
 
 test "a tangle's trial is the same without its stray link, and in any order that it's saved in" {
   set_time_limit(15m)
-  (tab, tangle) = (open_tab("/"), tangles.dead_heat())
+  (tab, tangle) = (open_tab("/"), sketches.dead_heat())
   reload_on(tab, tangle)
   first = first_trial(tab)
   expect tangle.widths.size == 150 and first.1.starts_with("41")
@@ -423,7 +421,7 @@ test "a tangle's trial is the same without its stray link, and in any order that
   expect first_trial(tab) == first
 
   var rng = random.new(1)
-  for plan in [tangles.backward(tangle), tangles.shuffled(tangle, edit rng)] {
+  for plan in [sketches.backward(tangle), sketches.shuffled(tangle, edit rng)] {
     reload_on(tab, plan)
     expect first_trial(tab) == first
   }

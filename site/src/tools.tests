@@ -1,13 +1,7 @@
 import shading { vec2 }
 import ./looking { grid }
+import ./rules/sketches { backward, traced }
 import ./rules/surprise
-import ./rules/tangles
-
-fn traced(column: Int, row: Int, route: Str) -> Plan {
-  var plan = Plan {}
-  plan.trace(column, row, route)
-  plan
-}
 
 // The plan after a stroke that's pressed at the first place, and let go at the last.
 fn stroked(plan: Plan, tool: Tool, path: [Vec2]) -> Plan {
@@ -18,11 +12,11 @@ fn stroked(plan: Plan, tool: Tool, path: [Vec2]) -> Plan {
 }
 
 test "a drag draws through every peg on its way, however quick or shaky it is" {
-  expect stroked(Plan {}, :draw, [grid(0, 6), grid(6, 6), grid(9, 3)]) == traced(0, 6, `---///`)
+  expect stroked(Plan {}, :draw, [grid(0, 6), grid(6, 6), grid(9, 3)]) == traced([(0, 6, `---///`)])
 
   shaky =
     List.filled_by(13, k => grid(F32(k) / 2, 6) + vec2(0, if k % 2 == 0 { 0.25 } else { -0.25 }))
-  expect stroked(Plan {}, :draw, shaky) == traced(0, 6, `---`)
+  expect stroked(Plan {}, :draw, shaky) == traced([(0, 6, `---`)])
 }
 
 test "a drag between any two pegs joins them without a break" (from: Peg, to: Peg) {
@@ -34,21 +28,21 @@ test "a drag between any two pegs joins them without a break" (from: Peg, to: Pe
 }
 
 test "a tap with the pen pinches a channel, and draws nothing" {
-  line = traced(0, 6, `---`)
-  expect stroked(line, :draw, [grid(3, 6), grid(3.1, 6)]) == traced(0, 6, `--<-`)
+  line = traced([(0, 6, `---`)])
+  expect stroked(line, :draw, [grid(3, 6), grid(3.1, 6)]) == traced([(0, 6, `--<-`)])
   expect stroked(line, :draw, [grid(3, 9)]) == line
   expect stroked(line, :draw, [grid(0, 6), grid(6, 6)]) == line
 }
 
 test "rubbing to and fro changes each channel once" {
-  (line, rub) = (traced(0, 6, `----`), [grid(3, 6), grid(5, 6), grid(3, 6)])
-  expect stroked(line, :pinch, rub) == traced(0, 6, `--<-<-`)
-  expect stroked(line, :widen, rub) == traced(0, 6, `-->->-`)
+  (line, rub) = (traced([(0, 6, `----`)]), [grid(3, 6), grid(5, 6), grid(3, 6)])
+  expect stroked(line, :pinch, rub) == traced([(0, 6, `--<-<-`)])
+  expect stroked(line, :widen, rub) == traced([(0, 6, `-->->-`)])
 }
 
 test "the eraser takes the channel that it's on, and spares the next" {
-  expect stroked(traced(0, 6, `---`), :erase, [grid(4.2, 6), grid(5.5, 6), grid(4.2, 6)])
-    == traced(0, 6, `--`)
+  expect stroked(traced([(0, 6, `---`)]), :erase, [grid(4.2, 6), grid(5.5, 6), grid(4.2, 6)])
+    == traced([(0, 6, `--`)])
 }
 
 // On a peg, or outside a bend, two channels can be just as near.
@@ -56,6 +50,6 @@ test "a stroke changes the same channels in any order of drawing" (seed: u32, to
   plan = surprise.plan(seed)
   for link, _ in plan.widths {
     tap = [place_of(link.first)]
-    expect stroked(plan, tool, tap) == stroked(tangles.backward(plan), tool, tap)
+    expect stroked(plan, tool, tap) == stroked(backward(plan), tool, tap)
   }
 }

@@ -1,12 +1,9 @@
 import ../rules/chip { Chip }
-import ../rules/plan { Plan }
+import ../rules/sketches { traced }
 
 // The upper branch has a pinch that leaves it about a third of the oil.
 fn uneven_fork() -> List<Channel> {
-  var plan = Plan {}
-  plan.trace(0, 6, `---------////-<<<<-`)
-  plan.trace(18, 6, `\\\\-->`)
-  Chip(plan).channels
+  Chip(traced([(0, 6, `---------////-<<<<-`), (18, 6, `\\\\-->`)])).channels
 }
 
 test "motes go downstream, even in a channel that runs from its second peg to its first" {

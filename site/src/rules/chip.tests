@@ -2,23 +2,17 @@ import random
 import ./channel { gap, length }
 import ./idle
 import ./layouts { Layout }
+import ./sketches { random_link, scribble, shuffled, traced }
 import ./surprise
-import ./tangles
-
-fn plan_of(routes: [(Int, Int, Str)]) -> Plan {
-  var plan = Plan {}
-  for (column, row, route) in routes { plan.trace(column, row, route) }
-  plan
-}
 
 fn Chip.run(edit self, ticks: Int, spacing: Spacing = 30) {
   for _ in 0..ticks { @tick(Feed { spacing, glazes: 3 }) }
 }
 
-fn straight() -> Plan { plan_of([(0, 6, `-------------`)]) }
+fn straight() -> Plan { traced([(0, 6, `-------------`)]) }
 
 // A fork whose two branches are alike, and lead to the upper and lower outlets.
-fn even_fork() -> Plan { plan_of([(0, 6, `---------////--`), (18, 6, `\\\\--`)]) }
+fn even_fork() -> Plan { traced([(0, 6, `---------////--`), (18, 6, `\\\\--`)]) }
 
 test "a straight channel prints the drops in order, a beat apart, with the glazes in turn" {
   var chip = Chip(straight())
@@ -58,7 +52,7 @@ test "drops shun a pinched branch until the other is crowded" {
 test "the pump and the drops wait while the way is cut, and go on when it's mended" {
   var chip = Chip(straight())
   chip.run(100)
-  chip.follow(plan_of([(0, 6, `------------`)]))
+  chip.follow(traced([(0, 6, `------------`)]))
   before = chip.channels
   chip.run(500)
   expect not chip.is_flowing() and chip.released == 3 and chip.channels == before
@@ -71,7 +65,7 @@ test "the pump and the drops wait while the way is cut, and go on when it's mend
 test "erasing a channel blots its drops on the tile, and leaves the others afloat" {
   var chip = Chip(straight())
   chip.run(100)
-  chip.follow(plan_of([(0, 6, `---`)]))
+  chip.follow(traced([(0, 6, `---`)]))
   expect chip.tile.marks.map(mark => (Int(mark.drop.number), mark.outlet)) == [(0, none)]
   expect chip.tile.marks.all(mark => mark.tick == 100 and mark.time == 100 * beat / 30)
   expect chip.drops_afloat() == 2
@@ -104,7 +98,7 @@ test "the pump is held up from when a drop is late until 30 in a row have been o
 test "waiting for a way out isn't being held up, however near the last drop is to the inlet" {
   var chip = Chip(straight())
   chip.run(120 + each(0..12), spacing: 12)
-  for plan in [plan_of([(0, 6, `------------`)]), straight()] {
+  for plan in [traced([(0, 6, `------------`)]), straight()] {
     chip.follow(plan)
     for _ in 0..100 {
       chip.run(1, spacing: 12)
@@ -131,9 +125,7 @@ test "a pump that's held up isn't called so while the way is cut, and is again o
 
 // Draws, erases or resizes a random link, but spares the row that joins the inlet to an outlet.
 fn meddle(edit plan: Plan, edit rng: random.Rng) {
-  peg: Peg = rng.below(lattice.peg_count)
-  around = lattice.neighbors(peg)
-  link = lattice.link_between(peg, around[rng.below(around.size)]) else panic("they're neighbors")
+  link = random_link(edit rng)
   match rng.below(4) {
     0 | 1 => plan.draw(link)
     2 => plan.resize(link, rng.below(5) - 2)
@@ -260,7 +252,7 @@ test "drops go past one that's stranded beside a junction, however near it is" {
   }
 
   // The first drop has just entered the upper branch, which is now cut off from its outlet.
-  chip.follow(plan_of([(0, 6, `---------/`), (18, 6, `\\\\--`)]))
+  chip.follow(traced([(0, 6, `---------/`), (18, 6, `\\\\--`)]))
   stranded = chip.places().get(0) else panic("it wasn't erased")
   chip.run(900)
   expect chip.places().get(0) == stranded and chip.clearances()[junction].any(far => far < gap / 4)
@@ -367,14 +359,8 @@ test "a chip that's reglazed is just the one that would have run in those glazes
 // A surprise, among stray links of any width. Some join up, and the rest are islands and dead ends.
 fn littered(seed: u32) -> Plan {
   var rng = random.new(seed), plan = surprise.plan(seed)
-  for _ in 0..rng.below(120) {
-    peg: Peg = rng.below(lattice.peg_count)
-    near = lattice.neighbors(peg)
-    link = lattice.link_between(peg, near[rng.below(near.size)]) else panic("they're neighbors")
-    plan.draw(link)
-    plan.resize(link, rng.below(5) - 2)
-  }
-
+  times = rng.below(120)
+  scribble(edit plan, edit rng, times: times, most_steps: 2)
   plan
 }
 
@@ -407,15 +393,15 @@ test "the same changes at the same moments give the same run, in any order of dr
   set_time_limit(5m)
   var rng = random.new(seed)
   var plan = littered(seed)
-  var one = Chip(plan), other = Chip(tangles.shuffled(plan, edit rng))
+  var one = Chip(plan), other = Chip(shuffled(plan, edit rng))
   for _ in 0..4 {
     before = copy plan
     for _ in 0..30 { meddle(edit plan, edit rng) }
     one.draw_in_turn(before, plan)
-    other.draw_in_turn(before, tangles.shuffled(plan, edit rng))
+    other.draw_in_turn(before, shuffled(plan, edit rng))
 
     one.follow(plan)
-    other.follow(tangles.shuffled(plan, edit rng))
+    other.follow(shuffled(plan, edit rng))
     one.run(200, spacing: 12)
     other.run(200, spacing: 12)
     expect one.tile == other.tile and one.places() == other.places()

@@ -1,15 +1,13 @@
 import random
 import ./chip { Chip }
-import ./lattice { Peg }
 import ./plan { Plan }
+import ./sketches { random_link, traced }
 import ./surprise
 
 const good = `{"widths":[[{"first":81,"second":82},"narrow"],[{"first":68,"second":81},"plain"]],"feed":{"spacing":36,"glazes":5},"wanders":false}`
 
 test "a save is written and read in this form" {
-  var plan = Plan {}
-  plan.trace(0, 6, `-<`)
-  plan.trace(0, 6, `/`)
+  plan = traced([(0, 6, `-<`), (0, 6, `/`)])
   drawing = Drawing { widths: plan.widths, feed: Feed { spacing: 36, glazes: 5 }, wanders: false }
   expect drawing.text() == good and read(good) == drawing
 }
@@ -61,9 +59,7 @@ test "a chip runs on any drawing that can be read" (seed: u32, feed: Feed) {
   set_time_limit(2m)
   var rng = random.new(seed), plan = Plan {}
   for _ in 0..rng.below(1200) {
-    peg: Peg = rng.below(lattice.peg_count)
-    around = lattice.neighbors(peg)
-    link = lattice.link_between(peg, around[rng.below(around.size)]) else panic("they're neighbors")
+    link = random_link(edit rng)
     plan.widths[link] = Width.all[rng.below(Width.all.size)]
   }
 

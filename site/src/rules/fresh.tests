@@ -1,5 +1,6 @@
 import ./lattice { Link }
 import ./layouts { Layout }
+import ./sketches { traced }
 import ./surprise
 
 test "the head start is 700, 400 or 300 beats, by the outlets that a working link touches" {
@@ -11,8 +12,7 @@ test "the head start is 700, 400 or 300 beats, by the outlets that a working lin
     ([(26, 6, `jj\\`)], 400),
     ([(22, 6, `////`), (22, 6, `\\\\`)], 300),
   ] {
-    var plan = Layout.line.plan()
-    for (column, row, route) in routes { plan.trace(column, row, route) }
+    var plan = traced(routes, onto: Layout.line.plan())
     expect head_start(plan) == beats
 
     plan.erase(Link { first: 81, second: 82 })

@@ -1,15 +1,13 @@
 import random
 import ./lattice { Link, Outlet }
 import ./layouts { Layout }
+import ./sketches { scribble, traced }
 
-fn line_with(routes: [(Int, Int, Str)]) -> Plan {
-  var plan = Layout.line.plan()
-  for (column, row, route) in routes { plan.trace(column, row, route) }
-  plan
-}
+const line = Layout.line.plan()
 
 fn adds_only_idle_links(routes: [(Int, Int, Str)]) -> Bool {
-  line_with(routes) != Layout.line.plan() and working_part(line_with(routes)) == Layout.line.plan()
+  plan = traced(routes, onto: line)
+  plan != line and working_part(plan) == line
 }
 
 fn is_all_working(plan: Plan) -> Bool { working_part(plan) == plan }
@@ -26,14 +24,14 @@ test "a dead end is idle, even one that forks, or starts at the inlet or an outl
 }
 
 test "a ring on a stalk is working, and so is a way from one outlet to another" {
-  expect is_all_working(line_with([(4, 6, `//-`), (6, 4, `/\`)]))
-  expect is_all_working(line_with([(26, 6, `jj\\`)]))
+  expect is_all_working(traced([(4, 6, `//-`), (6, 4, `/\`)], onto: line))
+  expect is_all_working(traced([(26, 6, `jj\\`)], onto: line))
 }
 
 test "no link of a layout is idle" { expect is_all_working(each(Layout.all).plan()) }
 
 test "a line that's cut anywhere has no working link" {
-  var plan = Layout.line.plan()
+  var plan = copy line
   plan.erase(plan.widths.keys()[each(0..13)])
   expect working_part(plan) == Plan {} and is_all_working(Plan {})
 }
@@ -66,23 +64,12 @@ fn working_links(plan: Plan) -> List<Link> {
   left.filter(link => chained.has(link))
 }
 
-// Links of any width, drawn in any order. At about a third of them all, they begin to join up.
-fn scribble(seed: u32) -> Plan {
-  var rng = random.new(seed), plan = Plan {}
-  for _ in 0..100 + rng.below(250) {
-    peg: Peg = rng.below(lattice.peg_count)
-    near = lattice.neighbors(peg)
-    link = lattice.link_between(peg, near[rng.below(near.size)]) else panic("they're neighbors")
-    plan.draw(link)
-    plan.resize(link, rng.below(3) - 1)
-  }
-
-  plan
-}
-
+// At about a third of all the links, they begin to join up.
 test "the working links are those that a slow model finds, with their widths" (seed: u32) {
   set_time_limit(2m)
-  plan = scribble(seed)
+  var rng = random.new(seed), plan = Plan {}
+  times = 100 + rng.below(250)
+  scribble(edit plan, edit rng, times: times, most_steps: 1)
   expect working_part(plan).widths.map((link, width) => (link, width))
     == working_links(plan).map(link => (link, plan.widths[link]))
 }

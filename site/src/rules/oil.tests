@@ -2,6 +2,7 @@ import random
 import ./channel { Drop, Width }
 import ./lattice { Link, Outlet }
 import ./plan { Plan }
+import ./sketches { traced }
 
 fn channels_of(plan: Plan) -> List<Channel> {
   plan.widths.map((link, width) => Channel(link, width))
@@ -9,10 +10,7 @@ fn channels_of(plan: Plan) -> List<Channel> {
 
 // A stem of five links, a loop with two links on each side, and a stem to the middle outlet.
 fn diamond() -> List<Channel> {
-  var plan = Plan {}
-  plan.trace(0, 6, `-----/\-------`)
-  plan.trace(10, 6, `\/`)
-  channels_of(plan)
+  channels_of(traced([(0, 6, `-----/\-------`), (10, 6, `\/`)]))
 }
 
 const upper_side = 5

@@ -1,7 +1,7 @@
 import random
 import ./lattice { Link }
 import ./layouts { Layout }
-import ./tangles
+import ./sketches
 
 // A trial of no channels is quick.
 fn empty_trial(spacing: Spacing) -> Trial { Trial.run(Plan {}, spacing) }
@@ -80,12 +80,12 @@ test "idle links change no entry, and a trial that was under way as they changed
 
 test "a tangle's trial prints the same tile without its stray link, and in any order" {
   set_time_limit(5m)
-  tangle = tangles.dead_heat()
+  tangle = sketches.dead_heat()
   var tidied = copy tangle, rng = random.new(1)
   tidied.erase(Link { first: 12, second: 13 })
 
   first = Trial.run(tangle, 13)
-  for plan in [tidied, tangles.backward(tangle), tangles.shuffled(tangle, edit rng)] {
+  for plan in [tidied, sketches.backward(tangle), sketches.shuffled(tangle, edit rng)] {
     again = Trial.run(plan, 13)
     expect again.entry == first.entry and again.chip.released == first.chip.released
     expect again.chip.tile == first.chip.tile

@@ -1,8 +1,30 @@
-// Drawings for the tests of order.
+// Plans for tests: traced from routes, scribbled at random, or with their links in another order.
 import random
 import ./channel { Width }
 import ./lattice { Link, Peg }
 import ./plan { Plan }
+
+// Each route starts at a column and a row, and is written as `Plan.trace` reads it.
+pub fn traced(routes: [(Int, Int, Str)], onto: Plan = Plan {}) -> Plan {
+  var plan = copy onto
+  for (column, row, route) in routes { plan.trace(column, row, route) }
+  plan
+}
+
+pub fn random_link(edit rng: random.Rng) -> Link {
+  peg: Peg = rng.below(lattice.peg_count)
+  near = lattice.neighbors(peg)
+  lattice.link_between(peg, near[rng.below(near.size)]) else panic("they're neighbors")
+}
+
+// Draws a random link so many times, and pinches or widens each by up to `most_steps`.
+pub fn scribble(edit plan: Plan, edit rng: random.Rng, times: Int, most_steps: Int) {
+  for _ in 0..times {
+    link = random_link(edit rng)
+    plan.draw(link)
+    plan.resize(link, rng.below(2 * most_steps + 1) - most_steps)
+  }
+}
 
 const paths: List<(Width, Str)> = [
   (:plain, "12-13 8-9-10-11-25-39-40 30-43-56-69-82-81 31-45-59 32-33-34-35-36-37-51-65"),
