@@ -1,11 +1,12 @@
-import ../rules/chip { Chip, Feed }
+import ../rules/chip { Chip }
 import ../rules/layouts { Layout }
+import ../rules/sketches { chip_after }
 
 test "a loop has one needle, which swings to the long way once the short way is crowded" {
-  var chip = Chip(Layout.ring.plan())
+  chip = Chip(Layout.ring.plan())
   expect needles(chip.channels).map(needle => needle.heading.y > 0) == [true]
 
   // The short way is two links shorter, so it takes two drops to block it.
-  for _ in 0..110 { chip.tick(Feed { spacing: 30, glazes: 3 }) }
-  expect needles(chip.channels).map(needle => needle.heading.y > 0) == [false]
+  crowded = chip_after(Layout.ring.plan(), 110)
+  expect needles(crowded.channels).map(needle => needle.heading.y > 0) == [false]
 }

@@ -1,16 +1,10 @@
 import ../rules/channel { Drop }
-import ../rules/chip { Feed }
 import ../rules/layouts { Layout }
 import ../rules/plan { Plan }
+import ../rules/sketches { chip_after }
 
 // This leaves 7 units inside the border, so a beat is a third of a unit in a row of 20.
 const slab = Rect { top_left: Vec2.zero(), size: vec2(8.2, 12) }
-
-fn after_beats(layout: Layout, beats: Int) -> Chip {
-  var chip = Chip(layout.plan())
-  for _ in 0..beats * 30 { chip.tick(Feed { spacing: 30, glazes: 3 }) }
-  chip
-}
 
 fn Sheet.place_at_beat(self, beats: Int) -> Vec2 {
   mark = Mark { drop: Drop { number: 0, glaze: :jade }, outlet: :middle, time: beats * beat }
@@ -20,7 +14,7 @@ fn Sheet.place_at_beat(self, beats: Int) -> Vec2 {
 fn is_near(a: Vec2, b: Vec2) -> Bool { (a - b).length() < 0.001 }
 
 test "time runs along a row, and the latest row is at the foot of its band" {
-  sheet = Sheet(slab, after_beats(:ring, 50), 20, 0)
+  sheet = Sheet(slab, chip_after(Layout.ring.plan(), 50 * 30), 20, 0)
   foot = sheet.bands[0].area.bottom_right().y - row_height / 2
   expect is_near(sheet.place_at_beat(40), vec2(0.6 + 0.5 / 3, foot))
   expect is_near(sheet.place_at_beat(49), vec2(0.6 + 9.5 / 3, foot))
@@ -28,7 +22,7 @@ test "time runs along a row, and the latest row is at the foot of its band" {
 }
 
 test "an outlet has a band while oil reaches it or its marks are showing" {
-  var chip = after_beats(:ladder, 40)
+  var chip = chip_after(Layout.ladder.plan(), 40 * 30)
   expect Sheet(slab, chip, 20, 0).bands.map(band => band.outlet) == [:upper, :lower]
 
   chip.follow(Layout.ring.plan())
@@ -37,7 +31,7 @@ test "an outlet has a band while oil reaches it or its marks are showing" {
 }
 
 test "scrolling back shows the first marks again" {
-  chip = after_beats(:delta, 200)
+  chip = chip_after(Layout.delta.plan(), 200 * 30)
   first = chip.tile.marks[0]
   expect not Sheet(slab, chip, 12, 0).visible(chip.tile.marks).has(first)
   expect Sheet(slab, chip, 12, 10).visible(chip.tile.marks).has(first)

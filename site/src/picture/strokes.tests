@@ -1,20 +1,14 @@
 import ../rules/chip { Feed }
+import ../rules/layouts { Layout }
 import ../rules/plan { Plan }
+import ../rules/sketches { chip_after }
 import ../rules/surprise
 import ../rules/tile { RowBeats }
 
 const slab = Rect { top_left: Vec2.zero(), size: vec2(8.2, 12) }
 
-fn straight_run() -> Chip {
-  var plan = Plan {}
-  plan.trace(0, 6, `-------------`)
-  var chip = Chip(plan)
-  for _ in 0..900 { chip.tick(Feed { spacing: 30, glazes: 3 }) }
-  chip
-}
-
 test "a bead's tail reaches the next bead, and wraps at the end of a row" {
-  chip = straight_run()
+  chip = chip_after(Layout.line.plan(), 900)
   strokes = printed(Sheet(slab, chip, 20, 0), chip)
   expect (strokes[0].head.x + strokes[0].tail - strokes[1].head.x).abs() < 0.001
 
@@ -24,7 +18,7 @@ test "a bead's tail reaches the next bead, and wraps at the end of a row" {
 }
 
 test "the drops from an erased channel are blots on the bottom border" {
-  var chip = straight_run()
+  var chip = chip_after(Layout.line.plan(), 900)
   afloat = chip.drops_afloat()
   chip.follow(Plan {})
   blots = printed(Sheet(slab, chip, 20, 0), chip).filter(stroke => stroke.head.y > 11.5)
@@ -32,7 +26,7 @@ test "the drops from an erased channel are blots on the bottom border" {
 }
 
 test "blots show even if the pump is stopped just as a row begins" {
-  var chip = straight_run()
+  var chip = chip_after(Layout.line.plan(), 900)
   afloat = chip.drops_afloat()
   chip.follow(Plan {})
   blots = printed(Sheet(slab, chip, 30, 0), chip).filter(stroke => stroke.head.y > 11.5)
@@ -40,8 +34,7 @@ test "blots show even if the pump is stopped just as a row begins" {
 }
 
 test "beads that arrive while the pump is held up don't cover each other" {
-  var chip = Chip(surprise.plan(10))
-  for _ in 0..4000 { chip.tick(Feed { spacing: 12, glazes: 3 }) }
+  chip = chip_after(surprise.plan(10), 4000, spacing: 12)
   heads = printed(Sheet(slab, chip, 24, 0), chip).map(stroke => stroke.head)
   expect heads.count(head => heads.count(other => other == head) > 1) == 0
 }
@@ -76,7 +69,7 @@ test "whenever a chip is wiped out, all its drops can be seen on the tile" (
   var chip = Chip(surprise.plan(seed))
   while chip.now < 7 * row_beats * beat + into_row { chip.tick(feed) }
   chip.follow(Plan {})
-  for _ in 0..60 { chip.tick(feed) }
+  chip = chip.after_ticks(60, feed)
 
   sheet = Sheet(slab, chip, row_beats, 0)
   strokes = printed(sheet, chip)

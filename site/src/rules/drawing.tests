@@ -65,8 +65,7 @@ test "a chip runs on any drawing that can be read" (seed: u32, feed: Feed) {
 
   drawing = read(Drawing { widths: plan.widths, feed, wanders: true }.text())
     else panic("it could be drawn")
-  var chip = Chip(Plan { widths: drawing.widths })
-  for _ in 0..400 { chip.tick(drawing.feed) }
+  chip = Chip(Plan { widths: drawing.widths }).after_ticks(400, drawing.feed)
   expect chip.released == chip.drops_afloat() + chip.tile.marks.size
   expect (chip.released > 0) == chip.is_flowing()
 }

@@ -9,7 +9,8 @@ import ./plan { Plan }
 // A new chip with just the plan's working links, once it has had its head start, or else run for
 // `beats`. The idle links are left out, since even a dead end could change how a flow is rounded.
 pub fn bare_chip(plan: Plan, feed: Feed, beats: Int? = none) -> Chip {
-  Chip(idle.working_part(plan)).after(beats else head_start(plan), feed)
+  ticks = (beats else head_start(plan)) * feed.spacing
+  Chip(idle.working_part(plan)).after_ticks(ticks, feed)
 }
 
 // The same, with the idle links put back, so that it can go on the plate.

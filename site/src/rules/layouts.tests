@@ -1,12 +1,7 @@
-import ./chip { Chip, Feed }
+import ./chip { Chip }
 import ./lattice
 import ./rhythm { Rhythm }
-
-fn rhythm_of(layout: Layout, spacing: Spacing) -> Rhythm {
-  var chip = Chip(layout.plan())
-  for _ in 0..260 * spacing { chip.tick(Feed { spacing, glazes: 3 }) }
-  rhythm.find(chip.tile, 0)
-}
+import ./sketches { chip_after }
 
 test "every layout carries oil, and has no loose ends" {
   chip = Chip(each(Layout.all).plan())
@@ -19,8 +14,12 @@ test "every layout carries oil, and has no loose ends" {
 
 test "the layouts show a steady rhythm, a long repeat and disorder" {
   set_time_limit(2m)
-  expect rhythm_of(:line, 30) == :repeats(1)
-  expect rhythm_of(:ladder, 34) == :repeats(5)
-  expect rhythm_of(:ring, 26) == :repeats(19)
-  expect rhythm_of(:honeycomb, 26) == :disorder
+  (layout, spacing, expected) = each(
+    (Layout.line, 30, Rhythm.repeats(1)),
+    (Layout.ladder, 34, Rhythm.repeats(5)),
+    (Layout.ring, 26, Rhythm.repeats(19)),
+    (Layout.honeycomb, 26, Rhythm.disorder),
+  )
+  chip = chip_after(layout.plan(), 260 * spacing, spacing: spacing)
+  expect rhythm.find(chip.tile, 0) == expected
 }

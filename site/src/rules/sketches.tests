@@ -1,6 +1,8 @@
 // Plans for tests: traced from routes, scribbled at random, or with their links in another order.
+// `chip_after` runs one.
 import random
 import ./channel { Width }
+import ./chip { Chip, Feed, Spacing }
 import ./lattice { Link, Peg }
 import ./plan { Plan }
 
@@ -9,6 +11,11 @@ pub fn traced(routes: [(Int, Int, Str)], onto: Plan = Plan {}) -> Plan {
   var plan = copy onto
   for (column, row, route) in routes { plan.trace(column, row, route) }
   plan
+}
+
+// A chip with all of the plan's links, in three glazes, once it has run for this many ticks.
+pub fn chip_after(plan: Plan, ticks: Int, spacing: Spacing = 30) -> Chip {
+  Chip(plan).after_ticks(ticks, Feed { spacing, glazes: 3 })
 }
 
 pub fn random_link(edit rng: random.Rng) -> Link {
