@@ -1,8 +1,8 @@
 import shading { vec2 }
 import test_tabs { css, open_tab, wait }
 import ./looking {
-  wait_unseen, brightness, color_at, glaze_of, grid, is_brass, is_glass, open_page, point_at,
-  stage_of, stroke,
+  brightness, color_at, glaze_of, grid, is_brass, is_glass, open_page, point_at, press_keys,
+  stage_of, stroke, wait_unseen,
 }
 import ./picture/course
 import ./picture/drops
@@ -212,8 +212,7 @@ test "erasing the stem stops the flow, and blots its drops on the tile" {
 test "the arrow keys' cursor rings the peg that they've reached" {
   set_time_limit(5m)
   tab = open_page()
-  tab.focus(css("canvas"))
-  for key in ["up", "up", "up", "up"] { tab.press(key) }
+  press_keys(tab, "up up up up")
   wait(20ms)
   on_ring = grid(4, 2) + vec2(0, 0.46)
   expect is_brass(color_at(tab, on_ring))

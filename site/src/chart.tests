@@ -1,8 +1,8 @@
 import shading { vec2 }
 import test_tabs { BoundingBox, BrowserTab, css, open_blank_tab, open_tab, wait }
 import ./looking {
-  color_at, dials, entry, erase_inlet_link, finished, glaze_of, grid, is_glass, layout_shown,
-  open_page, open_paused, point_at, progress, stage_of, tally, verdict, wait_for_trials,
+  color_at, dials, entry, erase_inlet_link, glaze_of, grid, is_glass, is_on, layout_shown,
+  open_page, open_paused, pixels_of, point_at, progress, stage_of, tally, verdict, wait_for_trials,
   wait_unseen,
 }
 import ./picture/sheet { Sheet }
@@ -13,8 +13,6 @@ import ./rules/layouts { Layout }
 import ./rules/plan { Plan }
 
 with test_tabs
-
-fn is_on(tab: BrowserTab, button: Str) -> Bool { tab.attribute(button, "aria-pressed") == "true" }
 
 test "Loop's survey spreads out from the dial, and an entry that's held up brings its notice" {
   set_time_limit(15m)
@@ -279,8 +277,8 @@ test "with every link drawn, a tap on an unfinished entry does nothing, and a st
   tab.tap(entry(12))
   expect plan.widths.size == 475 and tab.screen() == before
 
-  pixels = stage_of(tab).pixels_to(grid(3, 6))
-  tab.finger_down(css("canvas"), F64(pixels.x), F64(pixels.y))
+  (x, y) = pixels_of(tab, grid(3, 6))
+  tab.finger_down(css("canvas"), x, y)
   tab.finger_up()
   expect tab.is_enabled("Undo") and verdict(tab) == ["Watching for a repeat…"]
 }

@@ -1,6 +1,7 @@
 import test_tabs { BoundingBox, BrowserTab, css, open_tab, wait }
 import ./looking {
-  dials, erase_inlet_link, grid, open_page, point_at, stroke, tally, verdict, wait_unseen,
+  dials, erase_inlet_link, grid, is_on, layout_shown, open_page, point_at, stroke, tally, verdict,
+  wait_unseen,
 }
 
 with test_tabs
@@ -10,7 +11,7 @@ test "the page opens on a long repeat, with rows to fit it, and every drop accou
   expect verdict(tab) == ["Repeats every 26 drops"]
   expect tally(tab) == "300 released = 26 in channels + 274 printed"
   expect dials(tab) == ["0.70 s", "3", "26 drops"]
-  expect tab.attribute("Delta", "aria-pressed") == "true"
+  expect layout_shown(tab) == ["Delta"]
 }
 
 test "a layout brings its own spacing and rhythm" {
@@ -18,7 +19,7 @@ test "a layout brings its own spacing and rhythm" {
   tab.click("Honeycomb")
   expect verdict(tab) == ["No repeat in sight"]
   expect dials(tab) == ["0.43 s", "3", "24 drops"]
-  expect tab.texts(css("header [aria-pressed=true]")) == ["Honeycomb"]
+  expect layout_shown(tab) == ["Honeycomb"]
 }
 
 test "a layout with one outlet has run for longer, since its band is taller" {
@@ -31,11 +32,11 @@ test "a layout with one outlet has run for longer, since its band is taller" {
 test "Surprise brings a new chip, and Undo brings back the old one" {
   tab = open_tab("/")
   tab.click("Surprise")
-  expect tab.count(css("header [aria-pressed=true]")) == 0
+  expect layout_shown(tab).is_empty()
   expect verdict(tab) != ["No way to an outlet"]
 
   tab.click("Undo")
-  expect tab.texts(css("header [aria-pressed=true]")) == ["Delta"]
+  expect layout_shown(tab) == ["Delta"]
 }
 
 test "no control but the layouts loses a drop or a mark" {
@@ -60,7 +61,7 @@ test "setting the row by hand stops it fitting, until Fit is pressed" {
   tab.type("Row", "40")
   tab.type("Glazes", "5")
   expect dials(tab) == ["0.70 s", "5", "40 drops"]
-  expect tab.attribute("Fit", "aria-pressed") == "false"
+  expect not is_on(tab, "Fit")
 
   tab.click("Fit")
   expect dials(tab) == ["0.70 s", "5", "26 drops"]
@@ -71,7 +72,7 @@ test "a new spacing has the page watch for a new repeat" {
   tab.type("Spacing", "30")
   expect dials(tab)[0] == "0.50 s"
   expect verdict(tab) == ["Watching for a repeat…"]
-  expect tab.attribute("Wander", "aria-pressed") == "false"
+  expect not is_on(tab, "Wander")
 }
 
 test "left alone, the spacing wanders after 80 drops, unless that's turned off" {
@@ -109,12 +110,12 @@ test "drops are released at the chosen speed, and none while it's paused" {
 test "the sound is off at first, and drops go on arriving once it's on" {
   set_time_limit(5m)
   tab = open_page(width: 640, height: 480)
-  expect tab.attribute("Sound", "aria-pressed") == "false"
+  expect not is_on(tab, "Sound")
 
   tab.click("Sound")
   tab.click("4×")
   wait_unseen(tab, 500ms)
-  expect tab.attribute("Sound", "aria-pressed") == "true"
+  expect is_on(tab, "Sound")
 
   // That was 32 frames, of four ticks each.
   var model = studio.opening()

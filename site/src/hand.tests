@@ -1,12 +1,7 @@
-import test_tabs { BrowserTab, css, open_tab }
-import ./looking { grid, open_paused, point_at }
+import test_tabs { css, open_tab }
+import ./looking { grid, is_on, layout_shown, open_paused, pixels_of, point_at, press_keys }
 
 with test_tabs
-
-fn pixels_of(tab: BrowserTab, place: Vec2) -> (F64, F64) {
-  pixels = looking.stage_of(tab).pixels_to(place)
-  (F64(pixels.x), F64(pixels.y))
-}
 
 test "a second finger doesn't take over the first one's stroke" {
   tab = open_tab("/")
@@ -78,34 +73,28 @@ test "picking up another tool ends the stroke, so the eraser doesn't go on as th
   expect tab.texts(css(".segmented [aria-pressed=true]")) == ["Delta", "Draw", "1×"]
 }
 
-fn type_keys(tab: BrowserTab, keys: Str) {
-  for key in keys.split(' ') { tab.press(key) }
-}
-
 // The cursor starts at the inlet.
 test "the keyboard alone can erase a channel, draw a way round, and undo each" {
   tab = open_tab("/")
-  tab.focus(css("canvas"))
-  type_keys(tab, "e right")
+  press_keys(tab, "e right")
   expect tab.is_disabled("Undo")
 
-  type_keys(tab, "shift+left")
+  press_keys(tab, "shift+left")
   expect tab.is_visible("No way to an outlet")
 
-  type_keys(tab, "d shift+down")
+  press_keys(tab, "d shift+down")
   expect tab.is_visible("No way to an outlet")
 
-  type_keys(tab, "shift+up")
+  press_keys(tab, "shift+up")
   expect tab.is_visible("Watching for a repeat…")
 
-  type_keys(tab, "ctrl+z ctrl+z ctrl+z")
-  expect tab.attribute("Delta", "aria-pressed") == "true"
+  press_keys(tab, "ctrl+z ctrl+z ctrl+z")
+  expect layout_shown(tab) == ["Delta"]
 }
 
 test "the keyboard alone can look back along the tile" {
   tab = open_tab("/")
-  tab.focus(css("canvas"))
-  tab.press("pageup")
+  press_keys(tab, "pageup")
   expect tab.is_visible("Back to the latest rows")
 
   tab.press("pagedown")
@@ -131,10 +120,9 @@ test "the tile scrolls back no further than its first row" {
 test "every tool can be used from the keyboard" {
   tab = open_tab("/")
   tab.click(each(Tool.all).title)
-  tab.focus(css("canvas"))
-  type_keys(tab, "shift+right shift+up")
-  expect tab.attribute("Delta", "aria-pressed") == "false"
+  press_keys(tab, "shift+right shift+up")
+  expect not is_on(tab, "Delta")
 
   tab.click("Undo")
-  expect tab.attribute("Delta", "aria-pressed") == "true" and tab.is_disabled("Undo")
+  expect layout_shown(tab) == ["Delta"] and tab.is_disabled("Undo")
 }

@@ -1,5 +1,5 @@
 import test_tabs { css, open_tab }
-import ./looking { grid, point_at }
+import ./looking { grid, is_on, layout_shown, point_at }
 
 with test_tabs
 
@@ -11,7 +11,7 @@ test "keys pick the tool and the speed" {
   expect tab.is_visible("Rub a channel out. Its drops are blotted on the tile.")
 
   tab.press("0")
-  expect tab.attribute("Pause", "aria-pressed") == "true"
+  expect is_on(tab, "Pause")
 }
 
 test "Undo in the middle of a stroke ends the stroke, and takes it back" {
@@ -19,12 +19,12 @@ test "Undo in the middle of a stroke ends the stroke, and takes it back" {
   point_at(tab, grid(0, 0))
   tab.pointer_down()
   point_at(tab, grid(4, 0))
-  expect tab.attribute("Delta", "aria-pressed") == "false"
+  expect not is_on(tab, "Delta")
 
   tab.press("ctrl+z")
   point_at(tab, grid(8, 0))
   tab.pointer_up()
-  expect tab.attribute("Delta", "aria-pressed") == "true"
+  expect layout_shown(tab) == ["Delta"]
 }
 
 test "the help explains the world, and closes again" {
@@ -50,7 +50,7 @@ test "holding down S invents one chip, so one Undo brings the drawing back" {
   for _ in 0..2 { tab.key_repeat("s") }
   tab.key_up("s")
   tab.click("Undo")
-  expect tab.attribute("Delta", "aria-pressed") == "true"
+  expect layout_shown(tab) == ["Delta"]
 }
 
 test "holding a key down does no more than pressing it, apart from Undo and Redo" {
@@ -72,5 +72,5 @@ test "holding down Undo goes on taking steps back" {
   tab.key_down("ctrl")
   tab.key_down("z")
   tab.key_repeat("z")
-  expect tab.attribute("Delta", "aria-pressed") == "true"
+  expect layout_shown(tab) == ["Delta"]
 }

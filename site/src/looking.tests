@@ -3,6 +3,7 @@ import shading { Vec2, vec2 }
 import test_tabs { BrowserTab, TestColor, css, open_blank_tab, wait }
 import ./picture/stage { Stage }
 import ./rules/channel { Glaze }
+import ./rules/drawing { Drawing }
 import ./rules/survey { spacings }
 
 // The page opens paused for someone who prefers less motion, so a test knows just what it shows.
@@ -38,6 +39,17 @@ pub fn dials(tab: BrowserTab) -> List<Text> { tab.texts(css("output")) }
 
 pub fn layout_shown(tab: BrowserTab) -> List<Text> { tab.texts(css("header [aria-pressed=true]")) }
 
+pub fn is_on(tab: BrowserTab, button: Str) -> Bool {
+  match tab.attribute(button, "aria-pressed") {
+    some("true") => true
+    some("false") => false
+    else => panic("{button} doesn't say whether it's on")
+  }
+}
+
+// What the browser has stored, or none if there's nothing that can be read.
+pub fn saved(tab: BrowserTab) -> Drawing? { drawing.read(try tab.stored(:local, "drawing")) }
+
 pub fn progress(tab: BrowserTab) -> Text { tab.texts(css(".survey h2")).join("") }
 pub fn entry(spacing: Int) -> Text { css("#entry-{spacing}") }
 
@@ -51,11 +63,15 @@ pub fn finished(tab: BrowserTab) -> List<Int> {
 // In a test, each trial takes 10 ms of the page's time, and a second or so of real time.
 pub fn wait_for_trials(count: Int) { wait(10ms * count) }
 
-// The arrow keys' cursor has to be at the inlet, where it starts, and it's left there.
-pub fn erase_inlet_link(tab: BrowserTab) {
+// Presses each of these on the plate, which has to keep the focus.
+pub fn press_keys(tab: BrowserTab, keys: Str) {
   tab.focus(css("canvas"))
-  for key in ["e", "shift+right", "left"] { tab.press(key) }
+  for key in keys.split(' ') { tab.press(key) }
+  expect tab.is_focused(css("canvas"))
 }
+
+// The arrow keys' cursor has to be at the inlet, where it starts, and it's left there.
+pub fn erase_inlet_link(tab: BrowserTab) { press_keys(tab, "e shift+right left") }
 
 pub fn stage_of(tab: BrowserTab) -> Stage {
   box = tab.bounding_box(css("canvas"))
@@ -65,14 +81,19 @@ pub fn stage_of(tab: BrowserTab) -> Stage {
 // The place at a column and a row of the lattice, or between them.
 pub fn grid(column: F32, row: F32) -> Vec2 { vec2(column / 2, row * 0.866) }
 
-pub fn color_at(tab: BrowserTab, place: Vec2) -> TestColor {
+pub fn pixels_of(tab: BrowserTab, place: Vec2) -> (F64, F64) {
   pixels = stage_of(tab).pixels_to(place)
-  tab.color_at(css("canvas"), F64(pixels.x), F64(pixels.y))
+  (F64(pixels.x), F64(pixels.y))
+}
+
+pub fn color_at(tab: BrowserTab, place: Vec2) -> TestColor {
+  (x, y) = pixels_of(tab, place)
+  tab.color_at(css("canvas"), x, y)
 }
 
 pub fn point_at(tab: BrowserTab, place: Vec2) {
-  pixels = stage_of(tab).pixels_to(place)
-  tab.point_at(css("canvas"), F64(pixels.x), F64(pixels.y))
+  (x, y) = pixels_of(tab, place)
+  tab.point_at(css("canvas"), x, y)
 }
 
 // Presses at the first place, lets go at the last, and moves off the plate.

@@ -1,24 +1,17 @@
 import test_tabs { BoundingBox, BrowserTab, css, open_blank_tab, open_tab, role, wait }
 import ./looking {
-  dials, entry, erase_inlet_link, grid, layout_shown, open_page, open_paused, point_at, stroke,
-  tally, verdict, wait_for_trials,
+  dials, entry, erase_inlet_link, grid, is_on, layout_shown, open_page, open_paused, point_at,
+  press_keys, saved, stroke, tally, verdict, wait_for_trials,
 }
 import ./rules/layouts { Layout }
 
 with test_tabs
 
-fn saved(tab: BrowserTab) -> Drawing? { drawing.read(try tab.stored(:local, key)) }
-
 fn is_on_delta(tab: BrowserTab) -> Bool {
   layout_shown(tab) == ["Delta"]
     and dials(tab) == ["0.70 s", "3", "26 drops"]
-    and tab.attribute("Wander", "aria-pressed") == "true"
+    and is_on(tab, "Wander")
     and tally(tab) == "300 released = 26 in channels + 274 printed"
-}
-
-fn press_keys(tab: BrowserTab, keys: Str) {
-  tab.focus(css("canvas"))
-  for name in keys.split(' ') { tab.press(name) }
 }
 
 test "a reload brings back the channels, their widths and the dials, with a fresh tile" {
@@ -28,7 +21,7 @@ test "a reload brings back the channels, their widths and the dials, with a fres
   tab.type("Spacing", "36")
   tab.type("Glazes", "5")
   tab.reload()
-  expect dials(tab)[..2] == ["0.60 s", "5"] and tab.attribute("Wander", "aria-pressed") == "false"
+  expect dials(tab)[..2] == ["0.60 s", "5"] and not is_on(tab, "Wander")
   expect tally(tab) == "700 released = 8 in channels + 692 printed"
   expect tab.is_disabled("Undo") and tab.is_disabled("Redo")
 

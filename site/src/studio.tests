@@ -1,7 +1,7 @@
 import test_tabs { BrowserTab, TestColor, css, open_tab, wait }
 import ./looking {
-  color_at, dials, erase_inlet_link, glaze_of, grid, is_glass, layout_shown, open_page, stage_of,
-  tally, verdict, wait_unseen,
+  color_at, dials, erase_inlet_link, glaze_of, grid, is_glass, is_on, layout_shown, open_page,
+  stage_of, tally, verdict, wait_unseen,
 }
 import ./picture/course
 import ./picture/sheet { Sheet }
@@ -106,11 +106,11 @@ test "the glazes, Wander, the speed and Pause stay as they're set when a chip co
   tab.type("Glazes", "5")
   for button in ["Wander", "4×", "Pause", "Undo"] { tab.click(button) }
   expect dials(tab) == ["0.70 s", "5", "26 drops"]
-  expect tab.attribute("Wander", "aria-pressed") == "false"
-  expect tab.attribute("Pause", "aria-pressed") == "true"
+  expect not is_on(tab, "Wander")
+  expect is_on(tab, "Pause")
 
   tab.click("Pause")
-  expect tab.attribute("4×", "aria-pressed") == "true"
+  expect is_on(tab, "4×")
 }
 
 test "a chip comes back at its latest rows, but undoing a stroke doesn't scroll the tile" {

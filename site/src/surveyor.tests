@@ -3,7 +3,7 @@ import shading { Vec2, vec2 }
 import test_tabs { BrowserTab, TestColor, css, open_tab, wait }
 import ./looking {
   brightness, color_at, dials, entry, erase_inlet_link, finished, grid, layout_shown, open_page,
-  point_at, progress, stage_of, stroke, tally, verdict, wait_for_trials, wait_unseen,
+  point_at, progress, saved, stage_of, stroke, tally, verdict, wait_for_trials, wait_unseen,
 }
 import ./rules/chip { Feed }
 import ./rules/drawing { Drawing }
@@ -251,8 +251,8 @@ test "dead ends can be drawn, pinched, widened and erased, and the survey then g
   use_tool(tab, "Erase", [grid(19, 6)])
   use_tool(tab, "Draw", [grid(0, 6), grid(1, 5)])
   stroke(tab, [grid(26, 6), grid(25, 5)])
-  expect saved_plan(tab)
-    == traced([(4, 6, `-<->-----`), (0, 6, `/`), (25, 5, `\`)], onto: loop_plan)
+  expect saved(tab)?.widths
+    == traced([(4, 6, `-<->-----`), (0, 6, `/`), (25, 5, `\`)], onto: loop_plan).widths
 
   tab.click("Survey")
   expect has_five_entries(tab)
@@ -260,11 +260,6 @@ test "dead ends can be drawn, pinched, widened and erased, and the survey then g
   wait_for_trials(1)
   expect progress(tab) == "Surveyed 6 of 61"
   expect tab.name_of(entry(23)) == "0.38 s: Repeats every 23 drops"
-}
-
-fn saved_plan(tab: BrowserTab) -> Plan {
-  text = tab.stored(:local, "drawing") else panic("nothing is saved")
-  Plan { widths: (drawing.read(text) else panic("the save can't be read")).widths }
 }
 
 test "trials wait for a stroke of idle links, which empties the survey as soon as they work" {
@@ -304,7 +299,7 @@ test "rubbing out what's left of a cut branch keeps the survey, and cutting the 
   tab.click("Survey")
   stroke(tab, [grid(4.5, 5.5), grid(9, 1), grid(17, 1), grid(21.5, 5.5)])
   expect tally(tab) == "700 released = 15 in channels + 685 printed"
-  expect saved_plan(tab).widths.size == loop_plan.widths.size - 14
+  expect saved(tab)?.widths.size == loop_plan.widths.size - 14
 
   tab.click("Survey")
   expect progress(tab) == "Surveyed 5 of 61" and finished_names(tab) == steady
@@ -323,8 +318,8 @@ test "a ring that's on its own is idle, but closing one on a stalk empties the s
   stroke(tab, [grid(0, 0), grid(2, 0), grid(1, 1), grid(0, 0)])
   stroke(tab, [grid(4, 6), grid(14, 6)])
   stroke(tab, [grid(12, 6), grid(13, 5)])
-  expect saved_plan(tab)
-    == traced([(0, 0, `-j`), (0, 0, `\`), (4, 6, `-----`), (12, 6, `/`)], onto: loop_plan)
+  expect saved(tab)?.widths
+    == traced([(0, 0, `-j`), (0, 0, `\`), (4, 6, `-----`), (12, 6, `/`)], onto: loop_plan).widths
 
   tab.click("Survey")
   expect has_five_entries(tab)
@@ -342,7 +337,8 @@ test "a layout that only takes idle links away keeps the survey, and so does und
   tab.click("Survey")
   stroke(tab, [grid(0, 0), grid(6, 0)])
   for button in ["Loop", "Undo", "Survey"] { tab.click(button) }
-  expect saved_plan(tab) == traced([(0, 0, `---`)], onto: loop_plan) and has_five_entries(tab)
+  expect saved(tab)?.widths == traced([(0, 0, `---`)], onto: loop_plan).widths
+    and has_five_entries(tab)
 
   use_tool(tab, "Pinch", [grid(1, 6)])
   expect progress(tab) == "Surveyed 0 of 61"
@@ -354,7 +350,7 @@ test "a trial that's under way goes on through a key's stroke of an idle link, a
   tab.click("Survey")
   wait(4ms)
   tab.press_in(css("canvas"), "shift+up")
-  expect saved_plan(tab) == traced([(0, 6, `/`)], onto: loop_plan)
+  expect saved(tab)?.widths == traced([(0, 6, `/`)], onto: loop_plan).widths
 
   wait(4ms)
   tab.click("Undo")
@@ -376,7 +372,7 @@ test "a kept entry can be chosen in the middle of a stroke, and leaves the drawi
   tab.pointer_up()
   tab.hover(css("h1"))
   expect verdict(tab) == ["Repeats every 21 drops"] and finished(tab) == [25, 26, 27]
-  expect saved_plan(tab) == traced([(4, 6, `---`)], onto: loop_plan)
+  expect saved(tab)?.widths == traced([(4, 6, `---`)], onto: loop_plan).widths
 
   // The stray links from the time of the trial are gone, and the new ones show, with no oil's glow.
   tab.click("Survey")
@@ -415,7 +411,7 @@ test "a tangle's trial is the same without its stray link, and in any order that
   expect tangle.widths.size == 150 and first.1.starts_with("41")
 
   use_tool(tab, "Erase", [grid(25, 0)])
-  expect saved_plan(tab).widths.size == 149
+  expect saved(tab)?.widths.size == 149
 
   tab.reload()
   expect first_trial(tab) == first
