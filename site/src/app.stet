@@ -20,7 +20,7 @@ import ./surveyor
 // and tile on the plate. A trial's chip isn't on it until it's chosen.
 claim never uses Chip.new except [controls.Layouts, hand.invent, studio.opening, Trial.run]
 claim never uses hand.invent except [controls.Layouts, help.hear]
-claim never uses Experiment.choose except [chart.Entries]
+claim never uses Experiment.choose_entry except [chart.Entries]
 
 // Only the page's handlers save, so a tab that's left running can't overwrite another's work.
 claim never uses Storage.set except [Page]

@@ -11,7 +11,10 @@ import ./tools { Tool }
 pub view Layouts() {
   <div class="segmented" role="group" aria-label="Layouts">
     for layout in Layout.all {
-      <button aria-pressed={studio.experiment.plan == layout.plan()} on.click={hand.choose(layout)}>
+      <button
+        aria-pressed={studio.experiment.plan == layout.plan()}
+        on.click={hand.start_over(layout)}
+      >
         {layout.title}
       </button>
     }

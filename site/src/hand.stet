@@ -99,9 +99,9 @@ pub fn let_go() {
 }
 
 // Each of these ends the stroke first, since one that went on would put its own plan back.
-pub fn choose(layout: Layout) {
+pub fn start_over(layout: Layout) {
   let_go()
-  studio.load(layout.plan(), layout.spacing)
+  studio.start_over(layout.plan(), layout.spacing)
 }
 
 // An unfinished entry does nothing, so it leaves a stroke alone too.

@@ -107,14 +107,14 @@ fn save_step() {
   save_dials()
 }
 
-pub fn load(plan: Plan, spacing: Spacing) {
+pub fn start_over(plan: Plan, spacing: Spacing) {
   @experiment.start_over(plan, spacing, showing())
   show_new_chip()
   save_step()
 }
 
 pub fn choose_entry(spacing: Spacing) {
-  @experiment.choose(spacing, showing())
+  @experiment.choose_entry(spacing, showing())
   @wanders = false
   show_new_chip()
   save_dials()
@@ -133,7 +133,7 @@ fn show_chip(shown: Showing) {
 }
 
 pub fn invent() {
-  load(surprise.plan(Random.below(1_000_000_000)), 30 + Random.below(16))
+  start_over(surprise.plan(Random.below(1_000_000_000)), 30 + Random.below(16))
 }
 
 pub fn add_trial(take trial: Trial) { @experiment.add_trial(trial) }

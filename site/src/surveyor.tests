@@ -178,7 +178,7 @@ test "surveying changes no mark, step or save, and closing it keeps the finished
   expect finished(tab) == [14] + first_ten
 }
 
-const loop_plan = Layout.ring.plan()
+const loop_plan = Layout.loop.plan()
 
 fn open_loop() -> BrowserTab {
   tab = open_page(width: 1280, height: 800)

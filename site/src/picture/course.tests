@@ -17,7 +17,7 @@ test "courses join up, so a drop doesn't jump as it goes from one to the next" {
 }
 
 test "a course faces the way that its oil runs, and is as wide as its channel" {
-  var plan = Layout.ring.plan()
+  var plan = Layout.loop.plan()
   plan.trace(0, 6, `-<<`)
   channels = Chip(plan).channels
   for i, course in courses(channels) {

@@ -14,7 +14,7 @@ fn Sheet.place_at_beat(self, beats: Int) -> Vec2 {
 fn is_near(a: Vec2, b: Vec2) -> Bool { (a - b).length() < 0.001 }
 
 test "time runs along a row, and the latest row is at the foot of its band" {
-  sheet = Sheet(slab, chip_after(Layout.ring.plan(), 50 * 30), 20, 0)
+  sheet = Sheet(slab, chip_after(Layout.loop.plan(), 50 * 30), 20, 0)
   foot = sheet.bands[0].area.bottom_right().y - row_height / 2
   expect is_near(sheet.place_at_beat(40), vec2(0.6 + 0.5 / 3, foot))
   expect is_near(sheet.place_at_beat(49), vec2(0.6 + 9.5 / 3, foot))
@@ -25,7 +25,7 @@ test "an outlet has a band while oil reaches it or its marks are showing" {
   var chip = chip_after(Layout.ladder.plan(), 40 * 30)
   expect Sheet(slab, chip, 20, 0).bands.map(band => band.outlet) == [:upper, :lower]
 
-  chip.follow(Layout.ring.plan())
+  chip.follow(Layout.loop.plan())
   expect Sheet(slab, chip, 20, 0).bands.map(band => band.outlet) == [:upper, :middle, :lower]
   expect Sheet(slab, Chip(Plan {}), 20, 0).bands.size == 1
 }

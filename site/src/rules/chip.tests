@@ -73,7 +73,7 @@ test "erasing a channel blots its drops on the tile, and leaves the others afloa
 
 // This times the drops from outside the chip, and counts those in a row that weren't late.
 test "the pump is held up from when a drop is late until 30 in a row have been on time" {
-  var chip = Chip(each(Layout.ring, Layout.necklace).plan())
+  var chip = Chip(each(Layout.loop, Layout.necklace).plan())
   var waited = 0, was_late = false, on_time = 30, changes = 0
   for spacing in [12, 26, 12, 15, 60] {
     for _ in 0..2000 {
@@ -110,16 +110,16 @@ test "waiting for a way out isn't being held up, however near the last drop is t
 }
 
 test "a pump that's held up isn't called so while the way is cut, and is again once it's mended" {
-  var chip = Chip(Layout.ring.plan())
+  var chip = Chip(Layout.loop.plan())
   chip.run(700, spacing: 12)
   expect chip.is_held_up()
 
-  var cut = Layout.ring.plan()
+  var cut = Layout.loop.plan()
   cut.erase(Link { first: 93, second: 94 })
   chip.follow(cut)
   expect not chip.is_flowing() and not chip.is_held_up()
 
-  chip.follow(Layout.ring.plan())
+  chip.follow(Layout.loop.plan())
   expect chip.is_held_up()
 }
 

@@ -41,23 +41,23 @@ pub type Experiment {
   }
 
   // The chip on the plate loses no drop or mark, unless it's exchanged for another.
-  claim every method except [start_over, choose, undo, redo, cross, exchange] {
+  claim every method except [start_over, choose_entry, undo, redo, cross, exchange] {
     @chip.carries_on_from(old @chip)
   }
 
   // Only running moves a drop. Anything else blots just those in the channels that it erases.
-  claim every method except [run, start_over, choose, undo, redo, cross, exchange] {
+  claim every method except [run, start_over, choose_entry, undo, redo, cross, exchange] {
     @chip.is_edit_of(old @chip, @plan)
   }
 
   // Nothing happens to a chip while it's put away, and the glazes stay as they're set.
-  claim every pub method except [finish_stroke, undo, redo, start_over, choose] {
+  claim every pub method except [finish_stroke, undo, redo, start_over, choose_entry] {
     identical(@steps, old @steps) and @done == old @done
   }
   claim every method except [set_glazes] { @feed.glazes == old @feed.glazes }
 
   // Only a new step can lose a chip, or any of its drops and marks.
-  claim every pub method except [finish_stroke, start_over, choose] {
+  claim every pub method except [finish_stroke, start_over, choose_entry] {
     @still_has(old @chip) and every step in old @steps {
       if step is :new_chip(other, _) { @still_has(other.chip) }
     }
@@ -141,7 +141,7 @@ pub fn Experiment.add_trial(edit self, take trial: Trial) {
 
 // Puts the chip away for Undo, and a finished trial's on the plate, with the idle links that are
 // drawn now. The survey keeps its own.
-pub fn Experiment.choose(edit self, spacing: Spacing, showing: Showing) {
+pub fn Experiment.choose_entry(edit self, spacing: Spacing, showing: Showing) {
   require @survey.trials.has(spacing)
   spec trial = (old @survey).trials[spacing]
   claim @chip.is_extension_of(trial.chip.reglazed(@feed)) and @feed.spacing == spacing

@@ -29,7 +29,7 @@ fn Experiment.pinch_stem(edit self) {
 }
 
 test "a whole stroke is one step to undo and redo, and the chip follows" {
-  var experiment = Experiment(Layout.ring.plan(), Feed { spacing: 30, glazes: 3 })
+  var experiment = Experiment(Layout.loop.plan(), Feed { spacing: 30, glazes: 3 })
   before = copy experiment.plan
   experiment.finish_stroke(before)
   expect not experiment.can_undo()
@@ -73,7 +73,7 @@ test "a new spacing or a pinch has the rhythm read afresh, but new glazes don't"
 
 test "starting over cleans the tile, and Undo brings back the old chip" {
   var experiment = steady_ladder()
-  experiment.start_over(Layout.ring.plan(), 40, usual, beats: 5)
+  experiment.start_over(Layout.loop.plan(), 40, usual, beats: 5)
   expect experiment.chip.released == 5 and experiment.chip.tile.marks.is_empty()
   expect experiment.feed == Feed { spacing: 40, glazes: 3 }
 
@@ -104,7 +104,7 @@ test "Undo reaches the latest 200 steps, whether they're strokes or chips" {
 
 test "a chosen trial is what it promised, in today's glazes, each time that it's chosen" {
   set_time_limit(2m)
-  var experiment = Experiment(Layout.ring.plan(), Feed { spacing: 26, glazes: 3 })
+  var experiment = Experiment(Layout.loop.plan(), Feed { spacing: 26, glazes: 3 })
   experiment.run(500)
   var model = Experiment(experiment.plan, Feed { spacing: 12, glazes: 5 })
   model.run(700 * 12)
@@ -112,7 +112,7 @@ test "a chosen trial is what it promised, in today's glazes, each time that it's
   experiment.add_trial(Trial.run(experiment.plan, 12))
   experiment.set_glazes(5)
   for _ in 0..2 {
-    experiment.choose(12, usual)
+    experiment.choose_entry(12, usual)
     expect experiment.chip == model.chip and experiment.feed == model.feed
     expect experiment.rhythm() == :repeats(55) and experiment.chip.is_held_up()
     experiment.run(100)
@@ -121,7 +121,7 @@ test "a chosen trial is what it promised, in today's glazes, each time that it's
 
 test "a chosen trial has the idle links that are drawn now, and not those that it was run with" {
   set_time_limit(2m)
-  var earlier = Layout.ring.plan(), later = Layout.ring.plan()
+  var earlier = Layout.loop.plan(), later = Layout.loop.plan()
   earlier.trace(4, 6, `---`)
   later.trace(4, 6, `-<`)
   later.trace(0, 0, `-->`)
@@ -129,7 +129,7 @@ test "a chosen trial has the idle links that are drawn now, and not those that i
   var experiment = Experiment(earlier, Feed { spacing: 26, glazes: 3 })
   experiment.add_trial(Trial.run(earlier, 12))
   experiment.redraw(later)
-  experiment.choose(12, usual)
+  experiment.choose_entry(12, usual)
   expect experiment.rhythm() == :repeats(55) and experiment.chip.is_held_up()
 
   var model = Experiment(later, Feed { spacing: 12, glazes: 3 })
@@ -144,7 +144,7 @@ type Move =
   | run
   | toggle_stem
   | toggle_spur
-  | choose(Layout)
+  | start_over(Layout)
   | undo
   | redo
   | space(Spacing)
@@ -219,7 +219,7 @@ test "however steps are mixed, each chip is just what it would be on its own" (m
         experiment.finish_stroke(before)
         model.add(Point { plate: model.points[model.at].plate, plan })
       }
-      :choose(layout) => {
+      :start_over(layout) => {
         experiment.start_over(layout.plan(), layout.spacing, usual, beats: 8)
         model.plates.push(Plate { chip: Chip(layout.plan()), spacing: layout.spacing })
         model.add(Point { plate: model.plates.size - 1, plan: layout.plan() })
@@ -248,7 +248,7 @@ test "however steps are mixed, each chip is just what it would be on its own" (m
         model.surveyed.add(spacing)
       }
       :choose_entry(spacing) => if model.surveyed.has(spacing) {
-        experiment.choose(spacing, usual)
+        experiment.choose_entry(spacing, usual)
         plan = copy model.points[model.at].plan
         model.plates.push(Plate { chip: Chip(plan), spacing })
         model.add(Point { plate: model.plates.size - 1, plan })

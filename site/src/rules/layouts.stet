@@ -4,7 +4,7 @@ import ./plan { Plan }
 
 pub table Layout | title: Str  | spacing: Spacing {
   line           | "Line"      | 30
-  ring           | "Loop"      | 26
+  loop           | "Loop"      | 26
   ladder         | "Ladder"    | 34
   necklace       | "Necklace"  | 28
   delta          | "Delta"     | 42
@@ -21,7 +21,7 @@ pub fn Layout.plan(self) -> Plan {
 fn routes(layout: Layout) -> List<(Int, Int, Str)> {
   match layout {
     :line => [(0, 6, `-------------`)]
-    :ring => [(0, 6, `--/////----\\\\\--`), (4, 6, `\\\------///`)]
+    :loop => [(0, 6, `--/////----\\\\\--`), (4, 6, `\\\------///`)]
     :necklace => [
       (0, 6, `-//-\\-////\\\\-/-\-`),
       (2, 6, `\\\///`),

@@ -17,7 +17,7 @@ test "the layouts show a steady rhythm, a long repeat and disorder" {
   (layout, spacing, expected) = each(
     (Layout.line, 30, Rhythm.repeats(1)),
     (Layout.ladder, 34, Rhythm.repeats(5)),
-    (Layout.ring, 26, Rhythm.repeats(19)),
+    (Layout.loop, 26, Rhythm.repeats(19)),
     (Layout.honeycomb, 26, Rhythm.disorder),
   )
   chip = chip_after(layout.plan(), 260 * spacing, spacing: spacing)

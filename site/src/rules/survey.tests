@@ -19,9 +19,9 @@ test "a trial runs for 700 beats, however many outlets it has" {
 
 test "a trial whose pump is held up ends on time, with fewer drops" {
   set_time_limit(2m)
-  ring = Trial.run(Layout.ring.plan(), 12)
-  expect ring.entry == Entry { rhythm: :repeats(55), is_held_up: true }
-  expect (ring.chip.ticks, ring.chip.released, ring.chip.drops_afloat()) == (8400, 511, 62)
+  trial = Trial.run(Layout.loop.plan(), 12)
+  expect trial.entry == Entry { rhythm: :repeats(55), is_held_up: true }
+  expect (trial.chip.ticks, trial.chip.released, trial.chip.drops_afloat()) == (8400, 511, 62)
 }
 
 test "trials spread out from the dial, the shorter first, and go on once one side is done" {
