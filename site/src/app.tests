@@ -31,7 +31,7 @@ test "motes speckle the oil" {
   var specks = Motes()
   specks.drift(channels, 0)
 
-  // No drops are in the last stretch of the middle channel, where the oil alone is pale.
+  // No drops are in the last stretch of the middle branch, where the oil alone is pale.
   streaks = specks.streaks(channels, course.courses(channels)).filter(
     streak => streak.opacity == 1
       and 11.3 < streak.head.x < 12.5
@@ -164,7 +164,7 @@ test "a browser without WebGPU is told so" {
   expect tab.is_visible("This page needs a browser that has WebGPU.")
 }
 
-test "a drawn channel appears where it was dragged, and Undo takes it away" {
+test "channels appear where the pen was dragged, and Undo takes them away" {
   set_time_limit(5m)
   tab = open_page()
   expect tab.is_disabled("Undo")

@@ -181,7 +181,7 @@ pub fn cursor_now() -> Cursor? {
     return Cursor { from: peg, to: if @gesture is none { peg } else { place }, radius: 0.24, color }
   }
 
-  link = tools.channel_near(place, studio.experiment.plan)
+  link = tools.link_near(place, studio.experiment.plan)
     else return Cursor { from: place, to: place, radius: 0.12, color }
   (first, second) = (place_of(link.first), place_of(link.second))
   Cursor { from: first.mix(second, 0.2), to: first.mix(second, 0.8), radius: 0.34, color }

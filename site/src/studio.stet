@@ -42,8 +42,9 @@ pub var row_beats: RowBeats = sheet.fitting(@rhythm) else sheet.usual_row
 pub var fits_rows = true
 
 // While `wanders` is on, the spacing is nudged now and then, so that there's something new to see.
+// `wander_from` is the number of the drop that its count starts at.
 pub var wanders: Bool = @kept.wanders
-var on_show_since: Int = @experiment.chip.released
+var wander_from: Int = @experiment.chip.released
 
 // How far the tile has been scrolled into the past.
 pub var rows_back = 0.0
@@ -89,8 +90,8 @@ fn read_rhythm() {
 
 fn wander() {
   released = @experiment.chip.released
-  if not @wanders or @rhythm == :too_soon { @on_show_since = released }
-  if released - @on_show_since < drops_on_show { return }
+  if not @wanders or @rhythm == :too_soon { @wander_from = released }
+  if released - @wander_from < drops_on_show { return }
 
   @experiment.nudge_spacing(Random.below(6))
   read_rhythm()
@@ -121,14 +122,14 @@ pub fn choose_entry(spacing: Spacing) {
 }
 
 fn show_new_chip() {
-  show_chip(Showing { row_beats: sheet.usual_row, since: @experiment.chip.released })
+  show_chip(Showing { row_beats: sheet.usual_row, wander_from: @experiment.chip.released })
   read_rhythm()
 }
 
-fn showing() -> Showing { Showing { row_beats: @row_beats, since: @on_show_since } }
+fn showing() -> Showing { Showing { row_beats: @row_beats, wander_from: @wander_from } }
 
 fn show_chip(shown: Showing) {
-  (@rows_back, @on_show_since) = (0.0, shown.since)
+  (@rows_back, @wander_from) = (0.0, shown.wander_from)
   if @fits_rows { @row_beats = shown.row_beats }
 }
 

@@ -21,15 +21,15 @@ pub fn Tool.use_on(self, edit plan: Plan, link: Link) {
   }
 }
 
-// A stroke takes hold of a peg, or touches a channel, once it's this near.
+// A stroke takes hold of a peg, or touches a link, once it's this near.
 const peg_reach: F32 = 0.42
-const channel_reach: F32 = 0.36
+const link_reach: F32 = 0.36
 
 // A press that moves less than this is a tap.
 const tap_slack: F32 = 0.2
 
 // `before` is the plan as it was at the press, and `plan` is what the stroke has made of it.
-// `anchor` is the peg that the pen last passed. `touched` has the channels that have had their
+// `anchor` is the peg that the pen last passed. `touched` has the links that have had their
 // turn, so that one stroke changes each just once.
 pub type Gesture {
   pub readonly tool: Tool,
@@ -62,7 +62,7 @@ pub fn Gesture.move_to(edit self, to: Vec2) {
 }
 
 pub fn Gesture.finish(edit self) {
-  if @tool == :draw and @is_tap and channel_near(@start, @plan) is some(link) {
+  if @tool == :draw and @is_tap and link_near(@start, @plan) is some(link) {
     @plan.resize(link, -1)
   }
 }
@@ -71,10 +71,10 @@ fn Gesture.apply(edit self) {
   if @tool == :draw { @draw() } else if @touch() is some(link) { @tool.use_on(edit @plan, link) }
 }
 
-// The channel under the pointer, unless this stroke has already touched it. It goes by the plan
-// from before the stroke, so that an erased channel doesn't hand the pointer on to its neighbor.
+// The link under the pointer, unless this stroke has already touched it. It goes by the plan
+// from before the stroke, so that an erased link doesn't hand the pointer on to its neighbor.
 fn Gesture.touch(edit self) -> Link? {
-  link = try channel_near(@at, @before)
+  link = try link_near(@at, @before)
   if @touched.has(link) { return none }
   @touched.add(link)
   link
@@ -102,9 +102,9 @@ fn nearest_of(pegs: [Peg], at: Vec2) -> Peg {
 }
 
 // Of two that are just as near, it's the first in reading order.
-pub fn channel_near(at: Vec2, plan: Plan) -> Link? {
+pub fn link_near(at: Vec2, plan: Plan) -> Link? {
   link = try plan.widths.keys().min_by(link => (distance_to(link, at), link.rank()))
-  if distance_to(link, at) < channel_reach { link } else { none }
+  if distance_to(link, at) < link_reach { link } else { none }
 }
 
 fn distance_to(link: Link, at: Vec2) -> F32 {

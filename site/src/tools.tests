@@ -27,26 +27,26 @@ test "a drag between any two pegs joins them without a break" (from: Peg, to: Pe
   }
 }
 
-test "a tap with the pen pinches a channel, and draws nothing" {
+test "a tap with the pen pinches a link, and draws nothing" {
   line = traced([(0, 6, `---`)])
   expect stroked(line, :draw, [grid(3, 6), grid(3.1, 6)]) == traced([(0, 6, `--<-`)])
   expect stroked(line, :draw, [grid(3, 9)]) == line
   expect stroked(line, :draw, [grid(0, 6), grid(6, 6)]) == line
 }
 
-test "rubbing to and fro changes each channel once" {
+test "rubbing to and fro changes each link once" {
   (line, rub) = (traced([(0, 6, `----`)]), [grid(3, 6), grid(5, 6), grid(3, 6)])
   expect stroked(line, :pinch, rub) == traced([(0, 6, `--<-<-`)])
   expect stroked(line, :widen, rub) == traced([(0, 6, `-->->-`)])
 }
 
-test "the eraser takes the channel that it's on, and spares the next" {
+test "the eraser takes the link that it's on, and spares the next" {
   expect stroked(traced([(0, 6, `---`)]), :erase, [grid(4.2, 6), grid(5.5, 6), grid(4.2, 6)])
     == traced([(0, 6, `--`)])
 }
 
-// On a peg, or outside a bend, two channels can be just as near.
-test "a stroke changes the same channels in any order of drawing" (seed: u32, tool: Tool) {
+// On a peg, or outside a bend, two links can be just as near.
+test "a stroke changes the same links in any order of drawing" (seed: u32, tool: Tool) {
   plan = surprise.plan(seed)
   for link, _ in plan.widths {
     tap = [place_of(link.first)]

@@ -1,5 +1,6 @@
-// The curves that channels are drawn along. Where just two links meet, the corner is rounded from
-// the middle of one to the middle of the other. That changes only the picture, and not the rules.
+// The curves that channels are drawn along. Where just two channels meet, the corner is rounded
+// from the middle of one to the middle of the other. That changes only the picture, and not the
+// rules.
 import shading { Vec2, mix }
 import ../rules/channel { Channel }
 import ../rules/lattice { Peg }
@@ -11,8 +12,8 @@ pub const plain_radius: F32 = 0.2
 // A point on a channel's center line. `heading` is the way that the channel faces.
 pub data Spot { at: Vec2, heading: Vec2, radius: F32 }
 
-// The curve at one end of a link. It's a parabola that starts at the link's middle, is drawn toward
-// `peg`, and would end at `beyond`, though the link has only its first half.
+// The curve at one end of a channel. It's a parabola that starts at the middle, is drawn toward
+// `peg`, and would end at `beyond`, though the channel has only its first half.
 data Bend { peg: Vec2, beyond: Vec2, radius: F32 }
 
 pub type Course { middle: Vec2, radius: F32, upstream: Bend, downstream: Bend }

@@ -35,7 +35,7 @@ pub fn afloat(channels: [Channel], courses: [Course]) -> List<Blob> {
   blobs
 }
 
-// The rules keep drops apart along a channel, but they can still touch across a sharp corner or at
+// The rules keep drops apart along a branch, but they can still touch across a sharp corner or at
 // a junction.
 fn find_neighbors(edit blobs: List<Blob>) {
   blobs.sort_by(blob => (blob.at.x * 1000).to_int_clamped())

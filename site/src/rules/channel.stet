@@ -1,5 +1,6 @@
-// One link's worth of channel, and the drops in it. Other modules can change a Channel only by the
-// methods here, none of which lets a drop pass another.
+// A channel is what a link of the plan becomes on a chip: a passage from one peg to the next, with
+// oil and drops in it. Other modules can change one only by the methods here, none of which lets a
+// drop pass another.
 import json { Json }
 import ./lattice { Link, Peg }
 

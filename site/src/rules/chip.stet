@@ -9,7 +9,7 @@ import ./fork
 import ./lattice { Link, Outlet, Peg }
 import ./motion
 import ./oil
-import ./order
+import ./overtaking
 import ./plan { Plan }
 import ./tile { Mark, Tile, beat }
 
@@ -71,7 +71,9 @@ pub fn Chip.new(plan: Plan) -> Chip {
 // out again.
 pub fn Chip.tick(edit self, feed: Feed) {
   claim motion.keeps_none_waiting(old self, self)
-  claim order.is_kept(old self, self) by { order.follows_from_fair_moves(old self, self) }
+  claim overtaking.never_happens(old self, self) by {
+    overtaking.follows_from_fair_moves(old self, self)
+  }
 
   // The pump keeps time, and notes when it can't.
   claim has_kept_the_spacing(old self, self, feed)
@@ -83,7 +85,7 @@ pub fn Chip.tick(edit self, feed: Feed) {
   loads = @loads()
   overshoots = @carry_drops()
   for index, overshoot in overshoots {
-    invariant is_under_way(start, self) and motion.prints_fairly(start, self)
+    invariant is_fair_so_far(start, self) and motion.prints_fairly(start, self)
     invariant has_served(start, self, index)
 
     spec was = self
@@ -116,7 +118,7 @@ fn Chip.carry_drops(edit self) -> List<Size> {
   claim result.size == @channels.size
     and every i, overshoot in result { overshoot <= @channels[i].pace() }
   claim every i, channel in @channels { channel.is_carried_from((old @channels)[i]) }
-  claim is_under_way(old self, self)
+  claim is_fair_so_far(old self, self)
   claim motion.keeps_distance(old self, self)
 
   stops = @channels.map(channel => fork.stop_line(@channels, channel))

@@ -14,7 +14,7 @@ fn straight() -> Plan { traced([(0, 6, `-------------`)]) }
 // A fork whose two branches are alike, and lead to the upper and lower outlets.
 fn even_fork() -> Plan { traced([(0, 6, `---------////--`), (18, 6, `\\\\--`)]) }
 
-test "a straight channel prints the drops in order, a beat apart, with the glazes in turn" {
+test "a straight line prints the drops in order, a beat apart, with the glazes in turn" {
   var chip = Chip(straight())
   chip.run(30 * 13)
   expect chip.released == 13 and chip.drops_afloat() == 9
@@ -62,7 +62,7 @@ test "the pump and the drops wait while the way is cut, and go on when it's mend
   expect chip.tile.marks.size == 4
 }
 
-test "erasing a channel blots its drops on the tile, and leaves the others afloat" {
+test "erasing channels blots their drops on the tile, and leaves the others afloat" {
   var chip = Chip(straight())
   chip.run(100)
   chip.follow(traced([(0, 6, `---`)]))

@@ -12,7 +12,6 @@ test "a save is written and read in this form" {
   expect drawing.text() == good and read(good) == drawing
 }
 
-// A tick goes through the channels in the order that they were drawn.
 test "a drawing reads back with its links in order" (seed: u32, feed: Feed, wanders: Bool) {
   for plan in [surprise.plan(seed), Plan {}] {
     drawing = Drawing { widths: plan.widths, feed, wanders }

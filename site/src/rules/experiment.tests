@@ -5,7 +5,7 @@ const stem = Link { first: 81, second: 82 }
 
 // This is a dead end at the inlet, whatever the layout.
 const spur = Link { first: 68, second: 81 }
-const usual = Showing { row_beats: 24, since: 0 }
+const usual = Showing { row_beats: 24, wander_from: 0 }
 
 // It has no head start.
 fn Experiment.new(plan: Plan, feed: Feed) -> Experiment {

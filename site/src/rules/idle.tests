@@ -36,7 +36,8 @@ test "a line that's cut anywhere has no working link" {
   expect working_part(plan) == Plan {} and is_all_working(Plan {})
 }
 
-// The model follows the ticket's words, one link at a time.
+// The model goes one link at a time. It follows every chain from the inlet, and then takes away,
+// again and again, any link that's alone at a peg other than the inlet or an outlet.
 fn pegs_of(link: Link) -> List<Peg> { [link.first, link.second] }
 
 fn is_alone_at(peg: Peg, links: [Link]) -> Bool {

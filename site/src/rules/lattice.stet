@@ -1,4 +1,4 @@
-// The pegs that channels are drawn between. They stand in a lattice of triangles, so every link
+// The pegs that links are drawn between. They stand in a lattice of triangles, so every link
 // between neighbors is the same length, and no two links can cross.
 import json { Json }
 
@@ -37,7 +37,7 @@ pub fn neighbors(peg: Peg) -> List<Peg> {
   steps.filter_map(((across, down)) => peg_at(column_of(peg) + across, row_of(peg) + down))
 }
 
-// The place for a channel, which is the same whichever end it was drawn from.
+// Two neighboring pegs, as the place for a channel. It's the same whichever end it was drawn from.
 pub data Link { first: Peg, second: Peg } where first < second
 pub Link is Json
 

@@ -95,7 +95,7 @@ pub spec fn has_gone_on(before: Chip, after: Chip, channel: Channel) -> Bool {
 // A peg, and the indexes of two channels that meet there.
 pub spec data Joint { peg: Peg, one: Size, other: Size }
 
-// Drops on either side of a plain peg stay `gap` apart, as they do within a link. If erasing a
+// Drops on either side of a plain peg stay `gap` apart, as they do within a channel. If erasing a
 // junction's other branches has left two of them nearer than that, they come no nearer.
 pub spec fn keeps_distance(before: Chip, after: Chip) -> Bool {
   every joint: Joint {

@@ -45,7 +45,7 @@ test "nothing flows in a dead end, on an island, or when there's no way out" {
   expect flows([]).is_empty()
 }
 
-// A straight channel to the middle outlet, in a tangle of others that have any width and drops.
+// A straight line to the middle outlet, in a tangle of others that have any width and drops.
 fn tangle(seed: u32) -> List<Channel> {
   var rng = random.new(seed), plan = Plan {}
   plan.trace(0, 6, `-------------`)
@@ -106,7 +106,7 @@ test "every way back from the outlets to a peg climbs by the same pressure" (see
   expect known.has(lattice.inlet)
 }
 
-// A straight channel with a loop on each side, where each is the other's mirror image. There are
+// A straight line with a loop on each side, where each is the other's mirror image. There are
 // `in_each_loop` drops in each loop, and `between` in the straight run that they bypass.
 fn mirrored_loops(height: Int, top: Int, in_each_loop: Int, between: Int) -> List<Channel> {
   var plan = Plan {}

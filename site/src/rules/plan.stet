@@ -1,5 +1,5 @@
-// A drawing of channels, with no oil or drops in it. This is what a person edits, and what undoing
-// a stroke brings back.
+// The links that have been drawn, and their widths, with no oil or drops. This is what a person
+// edits, and what undoing a stroke brings back.
 import ./channel { Width }
 import ./lattice { Link, Peg }
 
@@ -25,14 +25,14 @@ pub proof fn has_one_reading_order(one: Plan, other: Plan) {
   maps_go_by_entries()
 }
 
-// Adds a channel, unless there's one there already.
+// Adds a link, unless it's there already.
 pub fn Plan.draw(edit self, link: Link) {
   if not @widths.has(link) { @widths[link] = :plain }
 }
 
 pub fn Plan.erase(edit self, link: Link) { _ = @widths.swap_remove(link) }
 
-// Widens a channel by some steps, or narrows it if they're negative, as far as widths go.
+// Widens a link by some steps, or narrows it if they're negative, as far as widths go.
 pub fn Plan.resize(edit self, link: Link, steps: Int) {
   width = @widths.get(link) else return
   @widths[link] = Width.all[(Int(width) + steps).clamp(0, Width.all.size - 1)]

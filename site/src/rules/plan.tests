@@ -5,7 +5,7 @@ test "a route draws its links, and pinches the one before a <" {
   expect drawn == [(81, 82, :plain), (69, 82, :pinched), (69, 83, :wide), (83, 96, :plain)]
 }
 
-test "a width stops at its limits, and drawing over a channel leaves it as it is" {
+test "a width stops at its limits, and drawing over a link leaves it as it is" {
   link = Link { first: 0, second: 1 }
   var plan = Plan {}
   plan.resize(link, -1)

@@ -30,12 +30,12 @@ pub proof fn ignores_glazes(one: Tile, other: Tile) {
   claim identical(latest(one), latest(other))
 }
 
-// Only the drops from number `since` on are read, so that a pattern from before a change doesn't
-// count.
-pub fn find(tile: Tile, since: Int) -> Rhythm { find_among(latest(tile), since) }
+// Drops with a lower number than `first_drop` aren't read, so that a pattern from before a change
+// doesn't count.
+pub fn find(tile: Tile, first_drop: Int) -> Rhythm { find_among(latest(tile), first_drop) }
 
-fn find_among(marks: [Mark], since: Int) -> Rhythm {
-  recent = marks.filter(mark => mark.drop.number >= since)
+fn find_among(marks: [Mark], first_drop: Int) -> Rhythm {
+  recent = marks.filter(mark => mark.drop.number >= first_drop)
   arrivals = longest_run(recent.sorted_by(mark => mark.drop.number))
   periods = List
     .filled_by(longest_repeat, k => k + 1)

@@ -3,7 +3,7 @@ import ./lattice { Link }
 import ./layouts { Layout }
 import ./sketches
 
-// A trial of no channels is quick.
+// A trial of no links is quick.
 fn empty_trial(spacing: Spacing) -> Trial { Trial.run(Plan {}, spacing) }
 
 test "there's a spacing for each notch of the dial" {

@@ -4,7 +4,7 @@ part of experiment
 const max_steps = 200
 
 // How the page was showing a chip: the length of its rows, and the drop that Wander counts from.
-pub data Showing { row_beats: RowBeats, since: Int }
+pub data Showing { row_beats: RowBeats, wander_from: Int }
 
 // A chip that's been put away, with all that it needs to go on. The glazes aren't its own.
 type Shelved { plan: Plan, chip: Chip, spacing: Spacing, undisturbed_since: Size }

@@ -13,7 +13,7 @@ spec fn have_same_oil(before: [Channel], after: [Channel]) -> Bool {
 
 // Whether every drop has moved fairly so far, in a tick that began at `start`. No channel has
 // turned round yet.
-spec fn is_under_way(start: Chip, now: Chip) -> Bool {
+spec fn is_fair_so_far(start: Chip, now: Chip) -> Bool {
   have_same_oil(start.channels, now.channels) and every i, channel in now.channels {
     every rider in channel.riders { motion.is_fair_move(start, i, rider.drop, rider.at) }
   }
@@ -31,7 +31,7 @@ spec fn has_carried(was: Chip, now: Chip, stops: [Position]) -> Bool {
 
 proof fn carrying_keeps_pace(was: Chip, now: Chip, stops: [Position]) {
   require has_carried(was, now, stops)
-  claim is_under_way(was, now)
+  claim is_fair_so_far(was, now)
 
   prove every i, channel in now.channels {
     every k, rider in channel.riders {
@@ -120,21 +120,23 @@ spec fn has_handed_over(was: Chip, now: Chip, index: Int, next: Int) -> Bool {
 }
 
 proof fn arrival_was_due(start: Chip, now: Chip, index: Int) {
-  require is_under_way(start, now),
+  require is_fair_so_far(start, now),
     0 <= index < now.channels.size,
     now.channels[index].has_arrival()
   claim motion.is_due_at(start, now.channels[index].to, now.channels[index].riders[0].drop)
 }
 
 proof fn passing_on_is_fair(start: Chip, was: Chip, now: Chip, index: Int) {
-  require is_under_way(start, was), motion.prints_fairly(start, was), has_passed_on(was, now, index)
-  claim is_under_way(start, now), motion.prints_fairly(start, now)
+  require is_fair_so_far(start, was),
+    motion.prints_fairly(start, was),
+    has_passed_on(was, now, index)
+  claim is_fair_so_far(start, now), motion.prints_fairly(start, now)
 
   if was.channels[index].has_arrival() { arrival_was_due(start, was, index) }
 }
 
 proof fn passing_on_serves(start: Chip, was: Chip, now: Chip, index: Int) {
-  require is_under_way(start, was), has_served(start, was, index), has_passed_on(was, now, index)
+  require is_fair_so_far(start, was), has_served(start, was, index), has_passed_on(was, now, index)
   claim has_served(start, now, index + 1)
 
   if was.channels[index].has_arrival() { arrival_was_due(start, was, index) }

@@ -1,9 +1,9 @@
 // Why fair moves keep drops in order: no drop goes as far in a tick as the gap between two.
-part of order
+part of overtaking
 
 pub proof fn follows_from_fair_moves(before: Chip, after: Chip) {
   require motion.moves_fairly(before, after)
-  claim is_kept(before, after)
+  claim never_happens(before, after)
 
   prove every route: List<Size> {
     every rear: Drop {
@@ -44,7 +44,7 @@ proof fn on_route(before: Chip, after: Chip, route: [Size], rear: Drop, front: D
   }
 }
 
-// From a position in link `p` of a route, to one in link `q`.
+// From a position in channel `p` of a route, to one in channel `q`.
 spec fn is_short_step(p: Int, from: Int, q: Int, to: Int) -> Bool {
   (q == p and from <= to <= from + top_pace)
     or (q == p + 1 and from + top_pace >= length and to <= top_pace)

@@ -1,13 +1,13 @@
-// Drops never pass each other, along any number of links. `Chip.tick` claims this.
+// Drops never pass each other, along any number of channels. `Chip.tick` claims this.
 import ./channel { Channel, Drop, Rider, gap, length, top_pace }
 import ./chip { Chip }
 import ./motion
 
-part proofs/order
+part proofs/overtaking
 
-// Any two drops that are on a route both before and after a tick are still in the same order. The
-// run from one junction to the next is such a route.
-pub spec fn is_kept(before: Chip, after: Chip) -> Bool {
+// Any two drops that are on a route both before and after a tick are still in the same order. A
+// branch, which runs from one junction to the next, is such a route.
+pub spec fn never_happens(before: Chip, after: Chip) -> Bool {
   every route: List<Size> {
     every rear: Drop {
       every front: Drop {
