@@ -4,17 +4,20 @@ import gpu
 import graphics
 import icons { Icon }
 import widgets/tooltips
+import ./aim
 import ./chart
 import ./controls
 import ./hand
 import ./help
 import ./picture/scene { Scene }
+import ./plate_keys
 import ./rules/chip { Chip }
 import ./rules/experiment { Experiment }
 import ./rules/survey { Trial }
 import ./saving
 import ./studio
 import ./surveyor
+import ./wheel
 
 // After the opening one, only the layouts' buttons, Surprise and the chart's entries put a new chip
 // and tile on the plate. A trial's chip isn't on it until it's chosen.
@@ -58,7 +61,7 @@ task play {
     ticks = studio.advance(seconds)
     scene.advance(studio.experiment.chip.channels, F32(seconds), ticks)
     graphics.resize_to_display(canvas)
-    scene.draw(canvas, studio.experiment, studio.row_beats, studio.rows_back, hand.cursor_now())
+    scene.draw(canvas, studio.experiment, studio.row_beats, studio.rows_back, aim.cursor_now())
   }
 }
 
@@ -81,9 +84,9 @@ view Page() {
         on.pointermove={hand.move(event)}
         on.pointerup={hand.lift(event)}
         on.pointercancel={hand.let_go()}
-        on.wheel={hand.turn_wheel(event)}
+        on.wheel={wheel.turn(event)}
         on.pointerleave={hand.leave(event)}
-        on.keydown={hand.hear(event)}
+        on.keydown={plate_keys.hear(event)}
         on.blur={hand.stop_walking()}
       ></canvas>
       <p class="keys">

@@ -1,0 +1,13 @@
+// What an event from a pointer over the canvas says, in the bench's terms.
+import shading { Vec2, vec2 }
+import ./picture/stage { Stage }
+
+pub fn stage_of(event: PointerEvent) -> Stage { Stage(F32(event.width), F32(event.height)) }
+
+pub fn place_under(event: PointerEvent) -> Vec2 {
+  stage_of(event).place_at(vec2(F32(event.x), F32(event.y)))
+}
+
+pub fn is_over_tile(event: PointerEvent) -> Bool {
+  stage_of(event).tile.distance(place_under(event)) < 0
+}
