@@ -66,7 +66,11 @@ task play {
 }
 
 view Page() {
-  <main class="dark" on.keydown={help.hear(event)} on.pointermove={hand.let_go_if_released(event)}>
+  <main
+    class="dark"
+    on.keydown={help.hear(event)}
+    on.pointermove={hand.catch_missed_release(event)}
+  >
     <header>
       <hgroup>
         <h1>"Drops That Block the Way"</h1>
