@@ -50,13 +50,31 @@ canvas:not(:focus-visible) + .keys { display: none; }
 .reading { display: flex; align-items: baseline; gap: 0 1rem; font-variant-numeric: tabular-nums; }
 .reading strong { font: 500 1.15rem var(--font-heading); color: #f0c36d; }
 
-/* The notice stands over the rhythm's name, in a margin that's always there. */
+/* The notices float in room that's always free, so that neither moves the plate. The pump's stands
+   over the rhythm's name, in a margin that's kept for it. A refused save's has a top corner. */
 .captions .reading { position: relative; margin-top: 1rem; }
-.notice, .captions .unsaved { position: absolute; font-size: 0.9rem; font-style: normal; line-height: 1rem; color: #ff9d85; white-space: nowrap; pointer-events: none; }
-.notice { bottom: 100%; }
+.notice { position: absolute; font-size: 0.9rem; font-style: normal; line-height: 1rem; color: #ff9d85; white-space: nowrap; pointer-events: none; }
+.notice.held_up { bottom: 100%; }
+.notice.unsaved { top: 0; left: 1.5rem; }
 
-/* A refused save's notice has a corner of the captions that's free. */
-.unsaved { top: 0; left: 1.5rem; }
+/* Here the hint has the left corner. */
+@media (700px < width <= 940px) {
+  .notice.unsaved { left: auto; right: 1.5rem; }
+}
+
+/* On a phone they have one line between them. Either is centered alone, and if both show, they stand
+   side by side in smaller type. The seam is left of the middle, since the save's words are longer. */
+@media (max-width: 700px) {
+  .captions { --seam: 48vw; --seam-gap: 0.6rem; }
+  .notice.unsaved { left: auto; }
+  .captions:not(:has(.notice:empty)) {
+    .notice { font-size: inherit; }
+    .notice.unsaved { left: var(--seam); }
+
+    /* This is measured from the reading, whose middle is the screen's. */
+    .notice.held_up { right: calc(50% + 50vw - var(--seam) + var(--seam-gap)); }
+  }
+}
 
 .tools { display: flex; align-items: center; gap: 0.25rem; }
 
@@ -179,7 +197,6 @@ dl.shortcuts { display: block; columns: 2; column-gap: 2rem; }
 
 @media (max-width: 940px) {
   .captions { flex-direction: column; align-items: flex-start; }
-  .unsaved { left: auto; right: 1.5rem; }
 }
 
 @media (max-width: 700px) {
@@ -190,12 +207,6 @@ dl.shortcuts { display: block; columns: 2; column-gap: 2rem; }
   hgroup p { display: none; }
   .captions { flex-direction: column-reverse; align-items: center; gap: 0; }
   .captions { font-size: min(0.85rem, 3.4vw); }
-
-  /* Here the two notices have one line, so they stand side by side if both show. */
-  .unsaved { right: auto; }
-  .captions:has(.notice:not(:empty)) .unsaved { left: 48vw; font-size: inherit; }
-  .captions:has(.unsaved) .notice { right: calc(50% + 2vw + 0.6rem); font-size: inherit; }
-
   .reading { flex-direction: column; align-items: center; }
   .tools { flex-wrap: wrap; justify-content: center; column-gap: 0; }
   #survey-button { margin-right: 0.4rem; padding-inline: 0.5rem; font-size: 0.85rem; }

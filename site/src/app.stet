@@ -5,6 +5,7 @@ import graphics
 import icons { Icon }
 import widgets/tooltips
 import ./aim
+import ./captions
 import ./chart
 import ./controls
 import ./hand
@@ -105,13 +106,7 @@ view Page() {
         <p role="alert">"This page needs a browser that has WebGPU."</p>
       }
     </div>
-    <div class="captions">
-      <p class="hint">{hand.tool.hint}</p>
-      <controls.Reading/>
-      if saving.is_refused {
-        <p class="unsaved" role="alert">"Not saved: the browser refused"</p>
-      }
-    </div>
+    <captions.Captions/>
     if surveyor.is_open { <chart.Chart/> }
     <footer>
       <controls.Tools/>

@@ -1,12 +1,12 @@
 // The survey's chart, which has an entry for each spacing.
 import widgets/list_keys
-import ./controls { describe, held_up_notice, in_seconds, longest_steady }
 import ./hand
 import ./rules/chip { Spacing }
 import ./rules/rhythm { longest_repeat }
 import ./rules/survey { Entry, spacings }
 import ./studio
 import ./surveyor
+import ./wording { Notice, describe, in_seconds, longest_steady }
 
 pub view Toggle() {
   <button
@@ -118,7 +118,7 @@ view Sign(entry: Entry?) {
 fn words(spacing: Spacing, entry: Entry?) -> Text {
   found = entry else return "{in_seconds(spacing)}: Not surveyed yet"
   name = if found.rhythm == :too_soon { "Too few drops to tell" } else { describe(found.rhythm) }
-  "{in_seconds(spacing)}: {name}" + (if found.is_held_up { ". {held_up_notice}" } else { "" })
+  "{in_seconds(spacing)}: {name}" + (if found.is_held_up { ". {Notice.held_up.words}" } else { "" })
 }
 
 test words {

@@ -1,12 +1,11 @@
-// The buttons, sliders and readings round the picture.
+// The buttons and sliders round the picture.
 import icons { Icon }
 import ./chimes
 import ./hand
-import ./rules/chip { Spacing }
 import ./rules/layouts { Layout }
-import ./rules/rhythm { Rhythm }
 import ./studio { Speed }
 import ./tools { Tool }
+import ./wording { in_seconds }
 
 pub view Layouts() {
   <div class="segmented" role="group" aria-label="Layouts">
@@ -56,10 +55,6 @@ pub view Tools() {
       <Icon name={icons.redo_2}/>
     </button>
   </div>
-}
-
-pub fn in_seconds(spacing: Spacing) -> Text {
-  "{(F64(spacing) / F64(studio.ticks_per_second)).to_fixed(2)} s"
 }
 
 pub view Dials() {
@@ -145,42 +140,3 @@ pub view Sound() {
     <Icon name={if chimes.is_on { icons.volume_2 } else { icons.volume_x }}/>
   </button>
 }
-
-pub const held_up_notice = "Pump held up by the queue"
-
-pub view Reading() {
-  live released = studio.experiment.chip.released
-  live afloat = studio.experiment.chip.drops_afloat()
-  live printed = studio.experiment.chip.tile.marks.size
-
-  <p class="reading">
-    <strong>
-      if studio.experiment.chip.is_flowing() {
-        {describe(studio.rhythm)}
-      } else {
-        "No way to an outlet"
-      }
-    </strong>
-    <em class="notice" role="status">
-      if studio.experiment.chip.is_held_up() { {held_up_notice} }
-    </em>
-    <span>
-      "{@released.with_commas()} released = {@afloat} in channels + {@printed.with_commas()} printed"
-    </span>
-  </p>
-}
-
-// A repeat of up to this many drops is short enough to be heard as a steady rhythm.
-pub const longest_steady = 6
-
-pub fn describe(found: Rhythm) -> Text {
-  match found {
-    :too_soon => "Watching for a repeat…"
-    :repeats(1) => "A steady beat"
-    :repeats(period) if period <= longest_steady => "A steady rhythm of {period} drops"
-    :repeats(period) => "Repeats every {period} drops"
-    :disorder => "No repeat in sight"
-  }
-}
-
-expect describe(:repeats(1)) == "A steady beat"

@@ -244,7 +244,7 @@ test "at any width, the notice can be read beside the rhythm's name, and doesn't
   var canvases = List<(Int, BoundingBox)>()
   for width in [320, 390, 700, 701, 940, 941, 1280] {
     tab.resize(width, 800)
-    (box, name) = (tab.bounding_box(css(".notice")), tab.bounding_box(css(".reading strong")))
+    (box, name) = (tab.bounding_box(css(".held_up")), tab.bounding_box(css(".reading strong")))
     expect box.x >= 0.0 and box.x + box.width <= F64(width) and box.width > 160.0
     expect (name.y - box.y - box.height).abs() < 4.0 and (name.x - box.x).abs() < 30.0
     expect tab.bounding_boxes(css("canvas, .hint, .reading *:not(.notice)"))

@@ -318,7 +318,7 @@ test "Wander brings no notice, and at any width a refusal can be read along with
   var canvases = List<(Int, BoundingBox)>()
   for width in [320, 360, 700, 701, 940, 941, 1280] {
     tab.resize(width, 800)
-    boxes = tab.bounding_boxes(css(".notice, .unsaved"))
+    boxes = tab.bounding_boxes(css(".notice"))
     expect boxes.size == 2 and not boxes[0].overlaps(boxes[1])
     for box in boxes {
       expect box.x >= 0.0 and box.x + box.width <= F64(width) and box.width > 130.0

@@ -1,7 +1,7 @@
 // The page's state: the experiment, how fast it runs, and how its tile is shown.
 import ./chimes
 import ./picture/sheet
-import ./rules/chip { Chip, Feed, GlazeCount, Spacing }
+import ./rules/chip { Chip, Feed, GlazeCount, Spacing, ticks_per_second }
 import ./rules/drawing { Drawing }
 import ./rules/experiment { Experiment, Showing }
 import ./rules/layouts { Layout }
@@ -11,8 +11,6 @@ import ./rules/surprise
 import ./rules/survey { Trial }
 import ./rules/tile { RowBeats, beat }
 import ./saving
-
-pub const ticks_per_second = 60
 
 // While the spacing wanders, each rhythm is left on show for this many drops.
 const drops_on_show = 80

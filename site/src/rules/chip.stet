@@ -16,6 +16,9 @@ import ./tile { Mark, Tile, beat }
 part chip/pump, chip/edits, chip/copies
 part proofs/chip, proofs/drawing_order
 
+// How fast a chip runs at 1×.
+pub const ticks_per_second = 60
+
 // The ticks from one drop to the next, and how many glazes take turns.
 pub type Spacing = Int where 12 <= it <= 72
 pub type GlazeCount = Int where 1 <= it <= 5
