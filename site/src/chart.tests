@@ -14,10 +14,15 @@ import ./rules/plan { Plan }
 
 with test_tabs
 
+// This is README.md's first experiment.
 test "Loop's survey spreads out from the dial, and an entry that's held up brings its notice" {
   set_time_limit(15m)
   tab = open_tab("/")
-  for button in ["Loop", "Survey"] { tab.click(button) }
+  for button in ["Pause", "Loop"] { tab.click(button) }
+  expect verdict(tab) == ["Repeats every 19 drops"]
+  expect tally(tab) == "700 released = 24 in channels + 676 printed"
+
+  tab.click("Survey")
   for count, (spacing, name) in [
     (26, "0.43 s: Repeats every 19 drops"),
     (25, "0.42 s: No repeat in sight"),
@@ -42,6 +47,9 @@ test "Loop's survey spreads out from the dial, and an entry that's held up bring
   expect tally(tab) == "511 released = 62 in channels + 449 printed"
   expect dials(tab) == ["0.20 s", "3", "55 drops"]
   expect tab.attribute(css("[aria-current=true]"), "id") == "entry-12"
+
+  tab.click("Undo")
+  expect verdict(tab) == ["Repeats every 19 drops"]
 }
 
 test "at 0.20 s, Ladder's trial ends with its pump recovered, and Honeycomb's with it held up" {
