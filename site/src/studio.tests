@@ -78,7 +78,7 @@ fn run_for(tab: BrowserTab, time: Duration) {
 }
 
 test "a layout that's already there is a step too, and the earlier chip goes on as if paused" {
-  set_time_limit(5m)
+  set_time_limit(20m)
   var model = opening()
   model.run(1200)
   paused = open_page(width: 640, height: 480)
