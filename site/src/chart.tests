@@ -85,7 +85,7 @@ test "a chosen entry comes in today's glazes, comes the same again, and is one s
   expect not is_on(tab, "Wander") and progress(tab) == "Repeats at 43 of 61 spacings"
 
   wait_unseen(tab, 0s)
-  model = Chip(Layout.necklace.plan()).after_ticks(700 * 49, Feed { spacing: 49, glazes: 5 })
+  model = Chip(Layout.necklace.plan()).after(700 * 49, Feed { spacing: 49, glazes: 5 })
   shown = Sheet(stage_of(tab).tile, model, 25, 0)
 
   // The next bead may cover a bead's middle, so this looks at its left side.

@@ -69,7 +69,7 @@ test "whenever a chip is wiped out, all its drops can be seen on the tile" (
   var chip = Chip(surprise.plan(seed))
   while chip.now < 7 * row_beats * beat + into_row { chip.tick(feed) }
   chip.follow(Plan {})
-  chip = chip.after_ticks(60, feed)
+  chip = chip.after(60, feed)
 
   sheet = Sheet(slab, chip, row_beats, 0)
   strokes = printed(sheet, chip)

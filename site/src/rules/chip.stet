@@ -1,6 +1,6 @@
 // The chip: its channels, the pump that feeds them, and the tile that they print on. Other modules
-// can change a chip only by `tick` and `follow`, or get a changed copy from `after_ticks`,
-// `reglazed` or `extended`. The claims on its type hold whichever they do.
+// can change a chip only by `tick` and `follow`, or get a changed copy from `after`, `reglazed` or
+// `extended`. The claims on its type hold whichever they do.
 //
 // This file has the tick. The pump, the edits and the changed copies each have a part in chip/.
 import json { Json }
@@ -102,7 +102,8 @@ pub fn Chip.tick(edit self, feed: Feed) {
   if @loads() != loads { @settle_flows() }
 }
 
-pub fn Chip.after_ticks(take self, ticks: Int, feed: Feed) -> Chip {
+// The chip once it has run for this many ticks.
+pub fn Chip.after(take self, ticks: Int, feed: Feed) -> Chip {
   claim motion.has_same_links(old self, result)
 
   for _ in 0..ticks { @tick(feed) }

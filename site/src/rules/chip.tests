@@ -6,7 +6,7 @@ import ./sketches { random_link, scribble, shuffled, traced }
 import ./surprise
 
 fn Chip.run(edit self, ticks: Int, spacing: Spacing = 30) {
-  self = @after_ticks(ticks, Feed { spacing, glazes: 3 })
+  self = @after(ticks, Feed { spacing, glazes: 3 })
 }
 
 fn straight() -> Plan { traced([(0, 6, `-------------`)]) }

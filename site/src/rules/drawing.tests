@@ -64,7 +64,7 @@ test "a chip runs on any drawing that can be read" (seed: u32, feed: Feed) {
 
   drawing = read(Drawing { widths: plan.widths, feed, wanders: true }.text())
     else panic("it could be drawn")
-  chip = Chip(Plan { widths: drawing.widths }).after_ticks(400, drawing.feed)
+  chip = Chip(Plan { widths: drawing.widths }).after(400, drawing.feed)
   expect chip.released == chip.drops_afloat() + chip.tile.marks.size
   expect (chip.released > 0) == chip.is_flowing()
 }

@@ -10,7 +10,7 @@ import ./plan { Plan }
 // `beats`. The idle links are left out, since even a dead end could change how a flow is rounded.
 pub fn bare_chip(plan: Plan, feed: Feed, beats: Int? = none) -> Chip {
   ticks = (beats else head_start(plan)) * feed.spacing
-  Chip(idle.working_part(plan)).after_ticks(ticks, feed)
+  Chip(idle.working_part(plan)).after(ticks, feed)
 }
 
 // The same, with the idle links put back, so that it can go on the plate.

@@ -15,7 +15,7 @@ pub fn traced(routes: [(Int, Int, Str)], onto: Plan = Plan {}) -> Plan {
 
 // A chip with all of the plan's links, in three glazes, once it has run for this many ticks.
 pub fn chip_after(plan: Plan, ticks: Int, spacing: Spacing = 30) -> Chip {
-  Chip(plan).after_ticks(ticks, Feed { spacing, glazes: 3 })
+  Chip(plan).after(ticks, Feed { spacing, glazes: 3 })
 }
 
 pub fn random_link(edit rng: random.Rng) -> Link {
